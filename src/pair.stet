@@ -66,7 +66,14 @@ pub spec fn is_newer(pairs: [Pair], first: Int, second: Int) -> Bool {
 fn Pair.recency(self) -> i128 { i128(@english.number) + i128(@french.number) }
 
 // Returns the position of the newest pair that `is_wanted`.
-pub fn find_newest(pairs: [Pair], is_wanted: fn(Pair) -> Bool) -> Size? {
+pub fn find_newest(pairs: [Pair], is_wanted: pure fn(Pair) -> Bool) -> Size? {
+  claim (result is none) == every candidate in pairs { not is_wanted(candidate) }
+  claim if result is some(at) {
+    at < pairs.size and is_wanted(pairs[at]) and every other in 0..pairs.size {
+      if is_newer(pairs, other, at) { not is_wanted(pairs[other]) }
+    }
+  }
+
   var newest: Size? = none
   for index, pair in pairs {
     if newest is some(best) and pairs[best].recency() > pair.recency() { continue }

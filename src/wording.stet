@@ -108,6 +108,12 @@ fn parse_reference(inside: Str) -> Span {
 fn has_brackets(text: Str) -> Bool { text.contains("[[") or text.contains("]]") }
 
 fn references_in(blocks: [Block]) -> Set<Id> {
+  claim every block in blocks {
+    every span in block.spans {
+      if span is :reference(target, _) { result.has(target) }
+    }
+  }
+
   var references = Set<Id>()
   for block in blocks {
     for span in block.spans {
