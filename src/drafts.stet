@@ -1,0 +1,46 @@
+// Each revision is a text file, such as drafts/section-fees/en-2.txt. Saving only adds files.
+import ./entry { Id, Language }
+import ./pair { Number }
+import ./wording { Wording }
+import ./workspace { Workspace }
+
+// This discourages edits in place, which could change a revision while someone is reviewing it.
+const read_only = 0o444
+
+pub data Saved { number: Number, is_new: Bool }
+
+// Adds a revision, unless the latest one has this very text. So it's safe to repeat after a crash.
+pub fn save(space: Workspace, id: Id, language: Language, text: Wording) -> Saved {
+  space.folder.make_folders(folder_of(id))
+  var number: Number = 1
+  if latest_number(space, id, language) is some(latest) {
+    path = path_of(id, language, latest)
+    if space.folder.read(path) == text.source.bytes {
+      space.folder.sync(folder_of(id))  // The run that saved it may have died before its sync.
+      return Saved { number: latest, is_new: false }
+    }
+
+    number = latest.checked_add(1) else fail space.folder.error(path, :too_large)
+  }
+
+  space.folder.save_new(path_of(id, language, number), text.source, mode: read_only)
+  Saved { number, is_new: true }
+}
+
+fn latest_number(space: Workspace, id: Id, language: Language) -> Number? {
+  space.folder.list_names(folder_of(id)).filter_map(name => number_in(name, language)).max()
+}
+
+fn folder_of(id: Id) -> Text { "{workspace.drafts}/{id.slug()}" }
+fn file_name(language: Language, number: Number) -> Text { "{language.name}-{number}.txt" }
+
+fn path_of(id: Id, language: Language, number: Number) -> Text {
+  "{folder_of(id)}/{file_name(language, number)}"
+}
+
+// Returns none for any other file, such as an editor's backup or what a crashed save left.
+fn number_in(name: Str, language: Language) -> Number? {
+  digits = name.trim_prefix("{language.name}-").trim_suffix(".txt")
+  number = try Number.of(try digits.to_int())
+  if name == file_name(language, number) { number } else { none }
+}
