@@ -1,8 +1,9 @@
 // Each revision is a text file, such as drafts/section-fees/en-2.txt. Saving only adds files.
+import io
 import ./entry { Id, Language }
-import ./pair { Number }
+import ./pair { Number, Revision }
 import ./wording { Wording }
-import ./workspace { Workspace }
+import ./workspace { Refusal, Workspace }
 
 // This discourages edits in place, which could change a revision while someone is reviewing it.
 const read_only = 0o444
@@ -25,6 +26,21 @@ pub fn save(space: Workspace, id: Id, language: Language, text: Wording) -> Save
 
   space.folder.save_new(path_of(id, language, number), text.source, mode: read_only)
   Saved { number, is_new: true }
+}
+
+// Reads a revision as it stands now, which may be after an edit in place.
+pub fn load(space: Workspace, id: Id, language: Language, number: Number) -> Revision {
+  path = path_of(id, language, number)
+  bytes = space.folder.read(path) catch io.Error { reason: :missing, .. } {
+    fail Refusal { message: "{id} has no {language.title} revision {number}" }
+  }
+
+  Revision { number, wording: parse(space.folder.name_of(path), bytes) }
+}
+
+pub fn parse(origin: Str, bytes: [u8]) -> Wording {
+  source = bytes.utf8() else fail Refusal { message: "{origin}: it isn't UTF-8" }
+  wording.parse(source) catch e { fail Refusal { message: "{origin}: {e}" } }
 }
 
 fn latest_number(space: Workspace, id: Id, language: Language) -> Number? {

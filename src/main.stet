@@ -1,22 +1,30 @@
 import cli
 import io
 import system
+import ./approvals
 import ./drafts
 import ./entry { Id, Language }
-import ./wording
+import ./pair { Number, Pair }
 import ./workspace { Refusal }
 
 // Publishes guidance in English and French together, or not at all.
 data Options { folder: cli.File, command: Command }
 
 type Command =
-  | init                     // make an empty workspace
-  | save(entry: Text, Save)  // save a new revision of a section, or of term:NAME
+  | init                           // make an empty workspace
+  | save(entry: Text, Save)        // save a new revision of a section, or of term:NAME
+  | approve(entry: Text, Approve)  // record that two revisions are equivalent
 
 data Save { language: Language, file: cli.FileOrDash }
 
+data Approve {
+  english: Number,  // the English revision
+  french: Number,   // the French revision
+}
+
 Options is cli.Cli { folder as "WORKSPACE", command as "COMMAND" }
 Save is cli.Cli { language as "LANGUAGE", file as "FILE" }
+Approve is cli.Cli { english as "--en N", french as "--fr N" }
 
 fn parse_id(text: Str) -> Id {
   Id.parse(text) else fail Refusal {
@@ -25,11 +33,22 @@ fn parse_id(text: Str) -> Id {
 }
 
 fn save(path: Path, id: Id, language: Language, file: cli.FileOrDash) -> Text {
-  bytes = io.reader_or_stdin(file.path()).read_all()
-  source = bytes.utf8() else fail Refusal { message: "{file.text()}: it isn't UTF-8" }
-  text = wording.parse(source) catch e { fail Refusal { message: "{file.text()}: {e}" } }
+  text = drafts.parse(file.text(), io.reader_or_stdin(file.path()).read_all())
   saved = drafts.save(workspace.open_to_edit(path), id, language, text)
   "{if saved.is_new { "Saved" } else { "Already saved" }} {id} as {language.name} {saved.number}.\n"
+}
+
+fn approve(path: Path, id: Id, numbers: Approve) -> Text {
+  space = workspace.open_to_edit(path)
+  english = drafts.load(space, id, :en, numbers.english)
+  french = drafts.load(space, id, :fr, numbers.french)
+  approved = Pair(english, french) catch e { fail Refusal { message: "can't approve {id}: {e}" } }
+  pairs = approvals.add(space, id, approved)
+  if pair.newest(pairs) is some(newest) and newest != approved {
+    return "Approved {id} as {approved}, but {newest} is newer.\n"
+  }
+
+  "Approved {id} as {approved}.\n"
 }
 
 fn run(options: Options, edit output: Text) {
@@ -37,6 +56,7 @@ fn run(options: Options, edit output: Text) {
   match options.command {
     :init => workspace.create(path)
     :save(name, draft) => output.add(save(path, parse_id(name), draft.language, draft.file))
+    :approve(name, numbers) => output.add(approve(path, parse_id(name), numbers))
   }
 }
 

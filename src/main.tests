@@ -78,3 +78,57 @@ test "two editors who save at once each get a revision" with scenarios {
     check_concurrent(command, command, first_input: "Fees", second_input: "Charges")
   })
 }
+
+fn save_both(name: Str, english: Str, french: Str) {
+  _ = both("save {name} en -", english)
+  _ = both("save {name} fr -", french)
+}
+
+test "approving says whether the pair is the newest" with scenarios {
+  with_workspace(() => {
+    save_both("fees", "Fees\n$20", "Droits\n20 $")
+    _ = both("save fees en -", "Fees\nIt's $20")
+    expect both("approve fees --en 2 --fr 1") == "Approved fees as en 2 = fr 1.\n"
+    expect both("approve fees --en 1 --fr 1")
+      == "Approved fees as en 1 = fr 1, but en 2 = fr 1 is newer.\n"
+  })
+}
+
+test "an approval needs two revisions that refer to the same entries" with scenarios {
+  with_workspace(() => {
+    save_both("fees", "Fees\n[[appeals]]", "Droits\n[[refunds]]")
+    expect refusal("approve fees --en 1 --fr 1")
+      == "can't approve fees: only the English refers to appeals, and only the French refers to refunds"
+    expect refusal("approve fees --en 1 --fr 2") == "fees has no French revision 2"
+    expect refusal("approve other --en 1 --fr 1") == "other has no English revision 1"
+    expect run_command("guide approve fees --en 0 --fr 1").exit_code == 2
+    expect read_file("guide/approvals/section-fees.json") is none
+  })
+}
+
+test "a damaged record of approvals isn't overwritten" with scenarios {
+  with_workspace(() => {
+    save_both("fees", "Fees", "Droits")
+    write_file("guide/approvals/section-fees.json", "damaged")
+    expect refusal("approve fees --en 1 --fr 1")
+      == "guide/approvals/section-fees.json is damaged or was edited, so restore it"
+    expect read_file("guide/approvals/section-fees.json") == "damaged"
+  })
+}
+
+test "an approval is all or nothing, whatever fails" with scenarios {
+  with_workspace(() => {
+    save_both("fees", "Fees", "Droits")
+    _ = both("approve fees --en 1 --fr 1")
+    save_both("fees", "Late fees", "Droits de retard")
+    check_all_or_nothing("guide approve fees --en 2 --fr 2")
+  })
+}
+
+test "two approvals at once are both kept" with scenarios {
+  with_workspace(() => {
+    save_both("fees", "Fees", "Droits")
+    save_both("fees", "Late fees", "Droits de retard")
+    check_concurrent("guide approve fees --en 1 --fr 1", "guide approve fees --en 2 --fr 2")
+  })
+}
