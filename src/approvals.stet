@@ -3,6 +3,7 @@
 import codec
 import json { Json }
 import sha256
+import ./edition { Approved }
 import ./entry { Id }
 import ./pair { Number, Pair, Revision }
 import ./wording
@@ -25,6 +26,19 @@ pub fn add(space: Workspace, id: Id, approved: Pair) -> List<Pair> {
   space.folder.save(path_of(id), json.encode(record))
   pairs
 }
+
+pub fn load_all(space: Workspace) -> Approved {
+  var approved = Approved()
+  for name in space.folder.list_names(workspace.approvals) {
+    id = Id.from_slug(name.strip_suffix(".json") else continue) else continue
+    approved[id] = load(space, id)
+  }
+
+  approved
+}
+
+// An `add` that was killed may have left an approval that a power cut could still take away.
+pub fn make_durable(space: Workspace) { space.folder.sync(workspace.approvals) }
 
 // A damaged file is never skipped, since that would take its entry down.
 fn load(space: Workspace, id: Id) -> List<Pair> {

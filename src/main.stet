@@ -3,8 +3,11 @@ import io
 import system
 import ./approvals
 import ./drafts
+import ./edition
 import ./entry { Id, Language }
+import ./live
 import ./pair { Number, Pair }
+import ./report
 import ./workspace { Refusal }
 
 // Publishes guidance in English and French together, or not at all.
@@ -14,6 +17,8 @@ type Command =
   | init                           // make an empty workspace
   | save(entry: Text, Save)        // save a new revision of a section, or of term:NAME
   | approve(entry: Text, Approve)  // record that two revisions are equivalent
+  | publish                        // switch both languages to the newest pairs that are ready
+  | recover                        // only finish or discard an interrupted publish
 
 data Save { language: Language, file: cli.FileOrDash }
 
@@ -51,12 +56,29 @@ fn approve(path: Path, id: Id, numbers: Approve) -> Text {
   "Approved {id} as {approved}.\n"
 }
 
+fn publish(path: Path, edit output: Text) {
+  space = workspace.open_to_edit(path)
+  output.add(report.recovery(live.recover(space)))
+  approvals.make_durable(space)
+  chosen = edition.assemble(approvals.load_all(space))
+  output.add(report.published(live.publish(space, chosen), chosen))
+}
+
+fn recover(path: Path, edit output: Text) {
+  outcome = live.recover(workspace.open_to_edit(path))
+  output.add(
+    if outcome is :not_needed { "No publish was interrupted.\n" } else { report.recovery(outcome) }
+  )
+}
+
 fn run(options: Options, edit output: Text) {
   path = options.folder.path()
   match options.command {
     :init => workspace.create(path)
     :save(name, draft) => output.add(save(path, parse_id(name), draft.language, draft.file))
     :approve(name, numbers) => output.add(approve(path, parse_id(name), numbers))
+    :publish => publish(path, edit output)
+    :recover => recover(path, edit output)
   }
 }
 

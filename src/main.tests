@@ -1,6 +1,7 @@
 // These tests run the real main on a simulated machine, in a workspace named guide.
 import server/scenarios {
-  CommandResult, check_all_or_nothing, check_concurrent, read_file, run_command, write_file,
+  main_host, remove_file, CommandResult, check_all_or_nothing, check_concurrent, read_file,
+  run_command, write_file,
 }
 
 fn with_workspace(scene: fn()) {
@@ -130,5 +131,98 @@ test "two approvals at once are both kept" with scenarios {
     save_both("fees", "Fees", "Droits")
     save_both("fees", "Late fees", "Droits de retard")
     check_concurrent("guide approve fees --en 1 --fr 1", "guide approve fees --en 2 --fr 2")
+  })
+}
+
+fn approve_both(name: Str, number: Int, english: Str, french: Str) {
+  save_both(name, english, french)
+  _ = both("approve {name} --en {number} --fr {number}")
+}
+
+// Returns what a reader who comes in by the link would find, which is nothing if there's no link.
+fn live_files() -> Map<Text, Text> {
+  main_host().run_function(() => {
+    if not io.exists("guide/live") { return Map<Text, Text>() }
+    files = io.walk("guide/live/", _ => true).filter(item => item.stat.kind is :file)
+    Map.of(files, item => (item.name, io.read_text(item.path)))
+  })
+}
+
+fn names_in(folder: Path) -> Text {
+  main_host().run_function(() => io.list_names(folder).join(" "))
+}
+
+test "both languages go live together, and publishing again changes nothing" with scenarios {
+  with_workspace(() => {
+    approve_both("fees", 1, "Fees\n$20", "Droits\n20 $")
+    save_both("appeals", "Appeals", "Appels")
+    expect both("publish")
+      .starts_with("Edition 1 is now live, with 1 section and 0 terms in both languages.\n")
+    expect live_files().keys().join(" ")
+      == "contents.txt en/index.html en/section-fees.html fr/index.html fr/section-fees.html"
+    expect live_files()["fr/section-fees.html"].contains("<p>20 $</p>")
+    expect both("publish").starts_with("Edition 1 is still current")
+    expect names_in("guide/editions") == "1"
+  })
+}
+
+test "wording that's edited after approval waits until it's paired again" with scenarios {
+  with_workspace(() => {
+    approve_both("fees", 1, "Fees\n$20", "Droits\n20 $")
+    _ = both("publish")
+    before = live_files()
+    is_in_place = each(false, true)
+    if is_in_place {
+      write_file("guide/drafts/section-fees/en-1.txt", "Fees\n$25")
+    } else {
+      _ = both("save fees en -", "Fees\n$25")
+    }
+
+    _ = both("save fees fr -", "Droits\n25 $")
+    _ = both("publish")
+    expect live_files() == before
+
+    _ = both("approve fees --en {if is_in_place { 1 } else { 2 }} --fr 2")
+    _ = both("publish")
+    expect live_files()["en/section-fees.html"].contains("$25")
+    expect live_files()["fr/section-fees.html"].contains("25 $")
+    expect read_file("guide/editions/1/en/section-fees.html") == before["en/section-fees.html"]
+  })
+}
+
+test "a damaged approval stops the publish, and takes nothing down" with scenarios {
+  with_workspace(() => {
+    approve_both("fees", 1, "Fees\n$20", "Droits\n20 $")
+    _ = both("publish")
+    before = live_files()
+    path = "guide/approvals/section-fees.json"
+    write_file(path, (read_file(path) else panic("it was just approved")).replace("$20", "$25"))
+    expect refusal("publish") == "{path} is damaged or was edited, so restore it"
+    expect live_files() == before
+  })
+}
+
+test "publishing repairs a live edition that was tampered with" with scenarios {
+  with_workspace(() => {
+    approve_both("fees", 1, "Fees", "Droits")
+    _ = both("publish")
+    before = live_files()
+    match each(0..4) {
+      0 => write_file("guide/editions/1/en/section-fees.html", "Free")
+      1 => write_file("guide/editions/1/en/section-extra.html", "Extra")
+      2 => remove_file("guide/editions/1/fr/section-fees.html")
+      else => main_host().run_function(() => io.remove_tree("guide/editions/1"))
+    }
+
+    expect both("publish").starts_with("Edition 2 is now live")
+    expect live_files() == before
+  })
+}
+
+test "something else that's named live isn't replaced" with scenarios {
+  with_workspace(() => {
+    write_file("guide/live", "mine")
+    expect refusal("publish") == "guide/live isn't a link to an edition, so move it away"
+    expect read_file("guide/live") == "mine"
   })
 }

@@ -1,0 +1,115 @@
+// Switches both languages live at once. Readers come in by the link `live`, which leads to a folder
+// such as editions/7 that holds en/ and fr/. A publish takes four steps, each durable in its turn:
+//
+// 1. Write both sites in editions/staging.
+// 2. Make the link `next`, to editions/8, which doesn't exist yet.
+// 3. Rename editions/staging to editions/8.
+// 4. Rename `next` over `live`.
+//
+// So after a crash, the staging is whole exactly if `next` leads somewhere. A numbered edition is
+// never changed or removed, since a reader may still be in it.
+import file_details
+import io
+import ./edition { Edition }
+import ./entry { Language }
+import ./pages { Files }
+import ./workspace { Refusal, Workspace }
+
+const live_link = "live"
+const next_link = "next"
+const staging = "editions/staging"
+
+pub type Recovery = not_needed | discarded | finished(Int)
+pub data Published { number: Int, is_new: Bool }
+
+// Finishes or discards what an interrupted publish left. It may be interrupted itself.
+pub fn recover(space: Workspace) -> Recovery {
+  folder = space.folder
+  staged = linked_edition(folder, next_link)
+  if staged is some(number) and folder.exists(path_of(number)) {
+    folder.sync(workspace.editions)  // The crash may have come before step 3 was durable.
+    folder.rename(next_link, live_link)
+    return :finished(number)
+  }
+
+  was_interrupted = staged is not none or folder.exists(staging)
+  folder.remove(next_link)  // Even with no link, this syncs, in case step 4 wasn't durable.
+  folder.remove_tree(staging)
+  if was_interrupted { :discarded } else { :not_needed }
+}
+
+// Makes this edition the live one, unless readers already have it. Call `recover` first.
+pub fn publish(space: Workspace, chosen: Edition) -> Published {
+  // Nothing is renamed into place unless every write worked, and the staging was then synced.
+  claim before io.Folder.rename(_, _, _, _, _) {
+    io.Folder.sync_tree(path: staging) returned _ and io.Folder.save never failed
+  }
+
+  claim before io.Folder.save(_, _, _, _, _) { not io.Folder.sync_tree called }
+
+  folder = space.folder
+  files = pages.render(chosen)
+  current = linked_edition(folder, live_link)
+  if current is some(number) and holds(folder, number, files) {
+    return Published { number, is_new: false }
+  }
+
+  number = unused_number(folder, current)
+  stage(folder, files) catch e {
+    // This frees a full disk. If it fails, `recover` retries.
+    folder.remove_tree(staging) catch _ {}
+    fail e
+  }
+
+  file_details.make_symlink_below(folder, next_link, path_of(number))
+  folder.sync()
+  folder.rename(staging, path_of(number))
+  folder.rename(next_link, live_link)
+  Published { number, is_new: true }
+}
+
+fn stage(folder: io.Folder, files: Files) {
+  for language in Language.all {
+    folder.make_folders("{staging}/{language.name}", durable: false)
+  }
+
+  for path, text in files { folder.save("{staging}/{path}", text, durable: false) }
+  folder.sync_tree(staging)
+}
+
+// Compares the files themselves, so that publishing also repairs a live page that was tampered
+// with.
+fn holds(folder: io.Folder, number: Int, files: Files) -> Bool {
+  top = path_of(number)
+  if not folder.exists(top) { return false }
+  found = folder.walk(top, _ => true).filter(item => item.stat.kind is not :folder)
+  found.size == files.size and found.all(item => {
+    text = files.get(item.name) else return false
+    item.stat.kind is :file and folder.read("{top}/{item.name}") == text.bytes
+  })
+}
+
+fn unused_number(folder: io.Folder, current: Int?) -> Int {
+  var highest = current else 0
+  for name in folder.list_names(workspace.editions) {
+    if name.to_int() is some(number) { highest = max(highest, number) }
+  }
+
+  highest.checked_add(1) else fail folder.error(path_of(highest), :too_large)
+}
+
+// Returns none if there's no such link. The edition that it names may not exist.
+fn linked_edition(folder: io.Folder, link: Str) -> Int? {
+  stat = try folder.stat(link)
+  if stat.kind is :link {
+    target = file_details.link_target_in(folder, link).utf8_lossy()
+    if target.trim_prefix("{workspace.editions}/").to_int() is some(number)
+        and target == path_of(number) {
+      return number
+    }
+  }
+
+  fail Refusal { message: "{folder.name_of(link)} isn't a link to an edition, so move it away" }
+}
+
+fn path_of(number: Int) -> Text { "{workspace.editions}/{number}" }
