@@ -1,7 +1,8 @@
 // These tests run the real main on a simulated machine, in a workspace named guide.
+import file_details
 import server/scenarios {
-  main_host, remove_file, CommandResult, check_all_or_nothing, check_concurrent, read_file,
-  run_command, write_file,
+  main_host, power_loss, remove_file, CommandResult, check_all_or_nothing, check_concurrent,
+  read_file, run_command, write_file,
 }
 
 fn with_workspace(scene: fn()) {
@@ -224,5 +225,96 @@ test "something else that's named live isn't replaced" with scenarios {
     write_file("guide/live", "mine")
     expect refusal("publish") == "guide/live isn't a link to an edition, so move it away"
     expect read_file("guide/live") == "mine"
+  })
+}
+
+// Leaves approvals that are ready to publish, either for the first time or over a live edition.
+fn prepare_change(is_first: Bool) {
+  approve_both("fees", 1, "Fees\n$20", "Droits\n20 $")
+  if not is_first { _ = both("publish") }
+  approve_both("term:child", 1, "child", "enfant")
+  approve_both("fees", 2, "Fees\n$5 per [[term:child]]", "Droits\n5 $ par [[term:child]]")
+}
+
+// A kill at each file operation also shows what a reader would find at that moment.
+test "whatever fails, readers have all of the old editions or all of the new" with scenarios {
+  set_time_limit(120s)
+  with_workspace(() => {
+    prepare_change(is_first: each(false, true))
+    before = live_files()
+    outcome = simulate(() => run_command("guide publish"))
+    after_crash = live_files()
+
+    recovery = both("recover")
+    power_loss()
+    recovered = live_files()
+    expect not names_in("guide").contains("next")
+      and not names_in("guide/editions").contains("staging")
+
+    _ = both("publish")
+    after = live_files()
+    expect after.size == 7 and after["contents.txt"] == "fees en 2 = fr 2\nterm:child en 1 = fr 1\n"
+    expect after_crash == before or after_crash == after
+    expect recovered == if recovery.starts_with("Finished") { after } else { after_crash }
+    if outcome.exit_code == 0 { expect after_crash == after }
+  })
+}
+
+test "a recovery may be interrupted too" with scenarios {
+  set_time_limit(120s)
+  with_workspace(() => {
+    prepare_change(is_first: false)
+    check_all_or_nothing("guide publish")
+  })
+}
+
+// Puts the disk back as it was after one of a second publish's first three steps.
+fn rewind_to_step(step: Int) {
+  main_host().run_function(() => {
+    folder = io.Folder.open_to_edit("guide")
+    folder.rename("live", "next")
+    file_details.make_symlink_below(folder, "live", "editions/1")
+    if step < 3 { folder.rename("editions/2", "editions/staging") }
+    if step < 2 { folder.remove("next") }
+  })
+}
+
+test "a whole staging is finished, and any other is discarded" with scenarios {
+  with_workspace(() => {
+    prepare_change(is_first: false)
+    before = live_files()
+    _ = both("publish")
+    after = live_files()
+    step = each(1, 2, 3)
+    rewind_to_step(step)
+    if step == 3 {
+      expect both("recover").starts_with("Finished an interrupted publish of edition 2.\n")
+      expect live_files() == after
+    } else {
+      expect both("recover").starts_with("Discarded the staging of an interrupted publish.\n")
+      expect live_files() == before and names_in("guide/editions") == "1"
+    }
+
+    expect both("recover").starts_with("No publish was interrupted.\n")
+  })
+}
+
+test "a publish takes turns with every other command" with scenarios {
+  set_time_limit(120s)
+  with_workspace(() => {
+    prepare_change(is_first: false)
+    save_both("appeals", "Appeals", "Appels")
+    other = each("publish", "recover", "approve appeals --en 1 --fr 1")
+    check_concurrent("guide publish", "guide {other}")
+  })
+}
+
+test "a power cut can't take away the approval of a pair that's live" with scenarios {
+  with_workspace(() => {
+    save_both("fees", "Fees", "Droits")
+    simulate(() => _ = run_command("guide approve fees --en 1 --fr 1"))
+    _ = both("publish")
+    power_loss()
+    expect both("publish").starts_with("Edition 1 is still current")
   })
 }
