@@ -1,6 +1,7 @@
 // Each revision is a text file, such as drafts/section-fees/en-2.txt. Saving only adds files.
 import io
 import ./entry { Id, Language }
+import ./holdups { Draft, Latest }
 import ./pair { Number, Revision }
 import ./wording { Wording }
 import ./workspace { Refusal, Workspace }
@@ -36,6 +37,30 @@ pub fn load(space: Workspace, id: Id, language: Language, number: Number) -> Rev
   }
 
   Revision { number, wording: parse(space.folder.name_of(path), bytes) }
+}
+
+pub fn load_latest(space: Workspace) -> Map<Id, Latest> {
+  var entries = Map<Id, Latest>()
+  for name in space.folder.list_names(workspace.drafts) {
+    id = Id.from_slug(name) else continue
+    if space.folder.stat(folder_of(id))?.kind == :file { continue }
+    entries[id] = Latest {
+      english: latest_draft(space, id, :en),
+      french: latest_draft(space, id, :fr),
+    }
+  }
+
+  entries
+}
+
+fn latest_draft(space: Workspace, id: Id, language: Language) -> Draft {
+  number = latest_number(space, id, language) else return :absent
+  bytes = space.folder.read(path_of(id, language, number))
+  text = wording.parse(bytes.utf8() else return :malformed(number)) catch _ {
+    return :malformed(number)
+  }
+
+  :written(Revision { number, wording: text })
 }
 
 pub fn parse(origin: Str, bytes: [u8]) -> Wording {

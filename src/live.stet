@@ -21,6 +21,17 @@ const staging = "editions/staging"
 
 pub type Recovery = not_needed | discarded | finished(Int)
 pub data Published { number: Int, is_new: Bool }
+pub type State = unpublished | current(Int) | outdated(Int)
+
+// Compares what readers have with this edition.
+pub fn state(space: Workspace, chosen: Edition) -> State {
+  number = linked_edition(space.folder, live_link) else return :unpublished
+  if holds(space.folder, number, pages.render(chosen)) {
+    :current(number)
+  } else {
+    :outdated(number)
+  }
+}
 
 // Finishes or discards what an interrupted publish left. It may be interrupted itself.
 pub fn recover(space: Workspace) -> Recovery {

@@ -3,12 +3,13 @@ import io
 import system
 import ./approvals
 import ./drafts
-import ./edition
+import ./edition { Approved, Edition }
 import ./entry { Id, Language }
+import ./holdups
 import ./live
 import ./pair { Number, Pair }
 import ./report
-import ./workspace { Refusal }
+import ./workspace { Refusal, Workspace }
 
 // Publishes guidance in English and French together, or not at all.
 data Options { folder: cli.File, command: Command }
@@ -19,6 +20,7 @@ type Command =
   | approve(entry: Text, Approve)  // record that two revisions are equivalent
   | publish                        // switch both languages to the newest pairs that are ready
   | recover                        // only finish or discard an interrupted publish
+  | status                         // show what is live and what is waiting, and change nothing
 
 data Save { language: Language, file: cli.FileOrDash }
 
@@ -56,19 +58,35 @@ fn approve(path: Path, id: Id, numbers: Approve) -> Text {
   "Approved {id} as {approved}.\n"
 }
 
+// Drafts are read only for this report, and so never before the link is flipped.
+fn backlog(space: Workspace, approved: Approved, chosen: Edition) -> Text {
+  ranked = holdups.rank(drafts.load_latest(space), approved, chosen)
+  report.held_back(holdups.held_back(approved, chosen), chosen) + report.ranking(ranked)
+}
+
 fn publish(path: Path, edit output: Text) {
   space = workspace.open_to_edit(path)
   output.add(report.recovery(live.recover(space)))
   approvals.make_durable(space)
-  chosen = edition.assemble(approvals.load_all(space))
+  approved = approvals.load_all(space)
+  chosen = edition.assemble(approved)
   output.add(report.published(live.publish(space, chosen), chosen))
+  output.add(backlog(space, approved, chosen))
 }
 
 fn recover(path: Path, edit output: Text) {
-  outcome = live.recover(workspace.open_to_edit(path))
+  space = workspace.open_to_edit(path)
+  outcome = live.recover(space)
   output.add(
     if outcome is :not_needed { "No publish was interrupted.\n" } else { report.recovery(outcome) }
   )
+  output.add(status(space))
+}
+
+fn status(space: Workspace) -> Text {
+  approved = approvals.load_all(space)
+  chosen = edition.assemble(approved)
+  report.state(live.state(space, chosen), chosen) + backlog(space, approved, chosen)
 }
 
 fn run(options: Options, edit output: Text) {
@@ -79,6 +97,7 @@ fn run(options: Options, edit output: Text) {
     :approve(name, numbers) => output.add(approve(path, parse_id(name), numbers))
     :publish => publish(path, edit output)
     :recover => recover(path, edit output)
+    :status => output.add(status(workspace.open_to_read(path)))
   }
 }
 

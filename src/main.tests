@@ -304,7 +304,9 @@ test "a publish takes turns with every other command" with scenarios {
   with_workspace(() => {
     prepare_change(is_first: false)
     save_both("appeals", "Appeals", "Appels")
-    other = each("publish", "recover", "approve appeals --en 1 --fr 1")
+    write_file("late.txt", "Late fees")
+    other =
+      each("publish", "recover", "status", "save fees en late.txt", "approve appeals --en 1 --fr 1")
     check_concurrent("guide publish", "guide {other}")
   })
 }
@@ -316,5 +318,62 @@ test "a power cut can't take away the approval of a pair that's live" with scena
     _ = both("publish")
     power_loss()
     expect both("publish").starts_with("Edition 1 is still current")
+  })
+}
+
+test "a publish ends with what's held back, and the translations to do first" with scenarios {
+  with_workspace(() => {
+    approve_both("fees", 1, "Fees\n$20", "Droits\n20 $")
+    approve_both("fees", 2, "Fees\n$5 per [[term:child]]", "Droits\n5 $ par [[term:child]]")
+    approve_both(
+      "refunds",
+      1,
+      "Refunds\n[[term:child]] [[forms]]",
+      "Remboursements\n[[forms]] [[term:child]]",
+    )
+    _ = both("save term:child fr -", "enfant\nUn mineur.")
+    save_both("appeals", "Appeals", "Appels")
+    expect both("publish") == """
+      Edition 1 is now live, with 1 section and 0 terms in both languages.
+
+      Held back:
+      fees (en 2 = fr 2) waits for term:child; en 1 = fr 1 stands in
+      refunds (en 1 = fr 1) waits for term:child, forms
+
+      Translations holding up the most material:
+      words  entries  id          next step
+         10        3  term:child  translate fr 1 into English
+          3        2  forms       write it in both languages
+          1        1  appeals     compare en 1 with fr 1, and approve
+
+      """
+  })
+}
+
+test "status and recover say whether a publish is due, and don't make one" with scenarios {
+  with_workspace(() => {
+    nothing_waits = "\n\nNo translations are outstanding.\n"
+    approve_both("fees", 1, "Fees", "Droits")
+    expect both("status")
+      == "Nothing is live. Publishing would show 1 section and 0 terms.{nothing_waits}"
+    _ = both("publish")
+    expect both("status").starts_with("Edition 1 is still current")
+    approve_both("term:child", 1, "child", "enfant")
+    outdated =
+      "Edition 1 is out of date. Publishing would show 1 section and 1 term.{nothing_waits}"
+    expect both("recover") == "No publish was interrupted.\n{outdated}"
+    expect both("status") == outdated
+  })
+}
+
+test "a draft that's broken in place is listed, and neither it nor a stray file stops a publish"
+    with scenarios {
+  with_workspace(() => {
+    approve_both("fees", 1, "Fees", "Droits")
+    write_file("guide/drafts/section-fees/fr-1.txt", "Droits\n[[")
+    write_file("guide/drafts/section-fees.tar", "a backup")
+    write_file("guide/approvals/section-fees.json~", "a backup")
+    expect both("publish").ends_with("fees  save fr 1 again, since an edit broke it\n")
+    expect live_files()["contents.txt"] == "fees en 1 = fr 1\n"
   })
 }

@@ -1,6 +1,8 @@
 // Words what the commands tell the editors.
+import unicode
 import ./edition { Edition }
-import ./live { Published, Recovery }
+import ./holdups { HeldBack, Holdup, Need }
+import ./live { Published, Recovery, State }
 
 pub fn recovery(outcome: Recovery) -> Text {
   match outcome {
@@ -13,6 +15,48 @@ pub fn recovery(outcome: Recovery) -> Text {
 pub fn published(outcome: Published, chosen: Edition) -> Text {
   state = if outcome.is_new { "is now live" } else { "is still current" }
   "Edition {outcome.number} {state}, with {size_of(chosen)} in both languages.\n"
+}
+
+pub fn state(found: State, chosen: Edition) -> Text {
+  match found {
+    :unpublished => "Nothing is live. Publishing would show {size_of(chosen)}.\n"
+    :current(number) => published(Published { number, is_new: false }, chosen)
+    :outdated(number) =>
+      "Edition {number} is out of date. Publishing would show {size_of(chosen)}.\n"
+  }
+}
+
+pub fn held_back(held: [HeldBack], chosen: Edition) -> Text {
+  if held.is_empty() { return "" }
+  var text = "\nHeld back:\n"
+  for item in held {
+    missing = item.missing.map(id => "{id}").join(", ")
+    text.add("{item.id} ({item.newest}) waits for {missing}")
+    if chosen.pairs.get(item.id) is some(older) { text.add("; {older} stands in") }
+    text.add("\n")
+  }
+
+  text
+}
+
+pub fn ranking(ranked: [Holdup]) -> Text {
+  if ranked.is_empty() { return "\nNo translations are outstanding.\n" }
+  var rows: List<List<Text>> = [["words", "entries", "id", "next step"]]
+  for holdup in ranked {
+    rows.push(["{holdup.words}", "{holdup.entries}", "{holdup.id}", next_step(holdup.need)])
+  }
+
+  "\nTranslations holding up the most material:\n"
+    + unicode.format_table(rows, [:right, :right, :left, :left])
+}
+
+fn next_step(need: Need) -> Text {
+  match need {
+    :write => "write it in both languages"
+    :translate(from, number) => "translate {from.name} {number} into {from.other().title}"
+    :approve(english, french) => "compare en {english} with fr {french}, and approve"
+    :repair(language, number) => "save {language.name} {number} again, since an edit broke it"
+  }
 }
 
 fn size_of(chosen: Edition) -> Text {

@@ -30,6 +30,11 @@ pub fn open_to_edit(path: Path) -> Workspace {
   Workspace { lock: folder.lock(), folder }
 }
 
+pub fn open_to_read(path: Path) -> Workspace {
+  folder = checked(io.Folder.open_to_read(path))
+  Workspace { lock: folder.lock(shared: true), folder }
+}
+
 fn checked(take folder: io.Folder) -> io.Folder {
   if not [marker, drafts, approvals, editions].all(name => folder.exists(name)) {
     fail Refusal { message: "{folder.name} isn't a workspace, which `init` makes" }
