@@ -1,0 +1,34 @@
+#!/usr/bin/env -S python3 -B
+"""Publishes 5,000 sections of 300 words, which one missing term holds back in a single chain."""
+import os
+import subprocess
+import time
+
+from fixtures import approve, both, command
+
+SECTIONS = 5000
+
+
+def timed_publish():
+    start = time.monotonic()
+    lines = both("publish").splitlines()
+    print(f"{time.monotonic() - start:.1f} s: {lines[0]}")
+    return lines
+
+
+both("init")
+for index in range(SECTIONS):
+    target = index + 1 if index + 1 < SECTIONS else "term:last"
+    approve(index, 1, f"Title\n{'word ' * 298}[[{target}]]", f"Titre\n{'été ' * 298}[[{target}]]")
+
+lines = timed_publish()
+assert lines[0] == "Edition 1 is now live, with 0 sections and 0 terms in both languages."
+assert lines[-1].split()[:3] == [str(SECTIONS * 300), str(SECTIONS + 1), "term:last"]
+
+for language in ("en", "fr"):
+    subprocess.run(command("save", "term:last", language, "-"), input=b"last", check=True)
+both("approve", "term:last", "--en", "1", "--fr", "1")
+assert timed_publish()[0] == "Edition 2 is now live, with 5,000 sections and 1 term in both languages."
+assert len(os.listdir("guide/live/en")) == SECTIONS + 2
+assert sorted(os.listdir("guide/live/en")) == sorted(os.listdir("guide/live/fr"))
+assert timed_publish()[0].startswith("Edition 2 is still current")
