@@ -70,10 +70,12 @@ pub fn assemble(approved: Approved) -> Edition {
 }
 
 fn best_choice(pairs: [Pair], ready: Set<Id>) -> Pair {
+  proved require any candidate in pairs { ready.has_all(candidate.references()) }
   claim ready.has_all(result.references())
   claim is_best_choice(pairs, result, ready)
 
   at = pair.find_newest(pairs, candidate => ready.has_all(candidate.references()))
+  prove at is not none  // So the claims don't rest on the panic below.
   pairs[at else panic("a ready entry has a pair that can go out")]
 }
 
