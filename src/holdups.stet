@@ -41,6 +41,8 @@ pub fn rank(drafts: Map<Id, Latest>, approved: Approved, chosen: Edition) -> Lis
 
     // An entry may have both a held pair and a later draft. It counts once, as the longer one.
     var words = Map<Id, Int>()
+
+    // allow(slow-guard): it checks the list of starts, which has one item.
     for reached in dependents.reachable([at]) {
       edit longest = words.get_or_insert(pieces[reached].id, 0)
       longest = max(longest, pieces[reached].words)

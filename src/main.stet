@@ -22,7 +22,10 @@ type Command =
   | recover                        // only finish or discard an interrupted publish
   | status                         // show what is live and what is waiting, and change nothing
 
-data Save { language: Language, file: cli.FileOrDash }
+data Save {
+  language: Language,    // en or fr
+  file: cli.FileOrDash,  // the text, with its title on the first line, or - for standard input
+}
 
 data Approve {
   english: Number,  // the English revision
