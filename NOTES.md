@@ -14,3 +14,15 @@
 4. Readers get the newest approved pair that can go out, and nothing is held back without cause.
 5. Whenever a publish crashes, readers have all of the old editions or all of the new, and the next run finishes or discards what was staged.
 6. No saved revision or approval is lost, even if editors work at once or the power fails.
+
+## Other rules that a user would notice
+- Saving the same text as the latest revision adds no revision.
+- A revision that's edited in place counts as unpaired. Its approved wording stays live until it's approved again.
+- Entries that refer to each other go live together.
+- A damaged or hand-edited file in approvals/ stops publishing, and what's live stays. If such a file is deleted, the next publish takes down its entry and those that need it.
+- A publish replaces a live edition whose files were changed, added to or removed.
+- With nothing ready, a publish still makes an edition, whose two contents pages say that nothing has been published.
+- An entry's words are those of its longest unpublished wording in either language. Equal totals are ranked by the number of entries, and then by id.
+- A term's page ends with the other language's term, and each language lists its terms in its own alphabetical order.
+- An id's name starts with a letter or a digit, and has at most 242 bytes, so that it fits in a file's name.
+- Links inside a workspace aren't followed, and files in drafts/ or approvals/ whose names `both` wouldn't use are ignored.
