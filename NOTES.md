@@ -18,6 +18,7 @@
 ## Other rules that a user would notice
 - Saving the same text as the latest revision adds no revision.
 - A revision that's edited in place counts as unpaired. Its approved wording stays live until it's approved again.
+- If an entry's two latest drafts refer to different entries, the list says how they differ, and asks for a revision and not an approval. It counts them as needing all that either one refers to.
 - Entries that refer to each other go live together.
 - A damaged or hand-edited file in approvals/ stops publishing, and what's live stays. If such a file is deleted, the next publish takes down its entry and those that need it.
 - A publish replaces a live edition whose files were changed, added to or removed.

@@ -2,7 +2,7 @@
 import graph { Graph }
 import ./edition { Approved, Edition }
 import ./entry { Id, Language }
-import ./pair { Number, Pair, Revision }
+import ./pair { Mismatch, Number, Pair, Revision }
 import ./wording { Wording }
 
 // An entry's latest revision in one language. An edit in place can leave it malformed.
@@ -16,6 +16,7 @@ pub type Need =
   | write  // Something refers to the entry, but nobody has saved it.
   | translate(from: Language, Number)
   | approve(english: Number, french: Number)
+  | reconcile(english: Number, french: Number, Mismatch)  // As they stand, they can't be approved.
   | repair(Language, Number)
 
 // `words` and `entries` count what waits for this job, which includes the entry itself.
@@ -83,31 +84,61 @@ fn unpublished(drafts: Map<Id, Latest>, approved: Approved, chosen: Edition) -> 
   pieces + unwritten.map(id => Piece { id, need: :write })
 }
 
-// Compares the wording and not the revision's number, so that an edit in place is noticed.
 fn unpaired(id: Id, latest: Latest, newest: read Pair?) -> Piece? {
-  var piece = Piece { id, need: none }, ahead = List<(Language, Number)>(), repair: Need? = none
-  for language in Language.all {
-    match if language is :en { latest.english } else { latest.french } {
-      :absent => {}
-      :malformed(number) => repair = :repair(language, number)
-      :written(draft) => {
-        if newest is some(paired) and paired.side(language).wording.source == draft.wording.source {
-          continue
-        }
+  var piece = Piece { id, need: try next_step(latest, newest) }
+  if ahead(latest.english, :en, newest) is some(draft) { piece.include(draft.wording) }
+  if ahead(latest.french, :fr, newest) is some(draft) { piece.include(draft.wording) }
+  piece
+}
 
-        ahead.push((language, draft.number))
-        piece.include(draft.wording)
+// Returns the draft unless the newest pair has it. It compares the wording and not the revision's
+// number, so that an edit in place is noticed.
+fn ahead(draft: Draft, language: Language, newest: read Pair?) -> read Revision? {
+  :written(revision) = draft else return none
+  if newest is some(paired) and paired.side(language).wording.source == revision.wording.source {
+    return none
+  }
+
+  revision
+}
+
+// Whether nothing is left to do for this draft.
+spec fn is_settled(draft: Draft, paired: Revision?) -> Bool {
+  match draft {
+    :absent => true
+    :malformed(_) => false
+    :written(revision) => paired is some(side) and side.wording.source == revision.wording.source
+  }
+}
+
+fn next_step(latest: Latest, newest: read Pair?) -> Need? {
+  // Editors are only told to approve the latest drafts, and only if those make a pair.
+  claim if result is some(:approve(english_number, french_number)) {
+    latest.english is :written(english)
+      and english.number == english_number
+      and latest.french is :written(french)
+      and french.number == french_number
+      and english.wording.references == french.wording.references
+  }
+
+  // There's a step exactly if a latest draft isn't in the newest pair.
+  claim (result is none)
+    == (is_settled(latest.english, newest?.english) and is_settled(latest.french, newest?.french))
+
+  if latest.french is :malformed(number) { return :repair(:fr, number) }
+  if latest.english is :malformed(number) { return :repair(:en, number) }
+  match (ahead(latest.english, :en, newest), ahead(latest.french, :fr, newest)) {
+    (none, none) => none
+    (some(english), none) => :translate(:en, english.number)
+    (none, some(french)) => :translate(:fr, french.number)
+    (some(english), some(french)) => {
+      _ = Pair(english, french) catch mismatch {
+        return :reconcile(english.number, french.number, mismatch)
       }
+
+      :approve(english.number, french.number)
     }
   }
-
-  piece.need = repair else match ahead {
-    [(language, number)] => Need.translate(language, number)
-    [(_, english), (_, french)] => Need.approve(english, french)
-    else => return none
-  }
-
-  piece
 }
 
 // Has an edge from each piece to those that can't go out before it does. A reference to an entry

@@ -2,18 +2,46 @@ import ./helpers { id, revision }
 
 type Desk { drafts: Map<Id, Latest> = Map(), approved: Approved = Map() }
 
+fn Desk.draft(self, entry: Id, language: Language) -> Draft {
+  latest = @drafts.get(entry) else return :absent
+  if language is :en { latest.english } else { latest.french }
+}
+
+fn Desk.put(edit self, entry: Id, language: Language, draft: Draft) {
+  edit latest = @drafts.get_or_insert(entry, Latest {})
+  if language is :en { latest.english = draft } else { latest.french = draft }
+}
+
+// The latest revision's number, or 0 if there's none.
+fn Desk.number(self, entry: Id, language: Language) -> Int {
+  match @draft(entry, language) {
+    :absent => 0
+    :malformed(number) => number
+    :written(last) => last.number
+  }
+}
+
 fn Desk.save(edit self, name: Str, language: Language, source: Str) {
-  edit latest = @drafts.get_or_insert(id(name), Latest {})
-  edit draft = if language is :en { latest.english } else { latest.french }
-  number = if draft is :written(last) { last.number + 1 } else { 1 }
-  draft = :written(revision(number, source))
+  @put(id(name), language, :written(revision(@number(id(name), language) + 1, source)))
+}
+
+// Returns the revision that a step names, which has to be the latest.
+fn Desk.named(self, entry: Id, language: Language, number: Int) -> Revision {
+  :written(draft) = @draft(entry, language) else panic("a step names a readable revision")
+  expect draft.number == number
+  draft
+}
+
+// Like the command, this fails if the two revisions refer to different entries.
+fn Desk.approve_latest(edit self, entry: Id) {
+  [english, french] = Language.all.map(side => @named(entry, side, @number(entry, side)))[..]
+    else panic("there are two languages")
+  @approved.get_or_insert(entry, []).push(Pair(english, french))
 }
 
 fn Desk.approve(edit self, name: Str, source: Str) {
   for language in Language.all { @save(name, language, source) }
-  Latest { english: :written(english), french: :written(french) } =
-    @drafts[id(name)] else panic("both were just saved")
-  @approved.get_or_insert(id(name), []).push(Pair(english, french))
+  @approve_latest(id(name))
 }
 
 fn Desk.ranked(self) -> List<Holdup> { rank(@drafts, @approved, edition.assemble(@approved)) }
@@ -62,46 +90,112 @@ test "drafts that refer to each other hold each other up, and a tie goes by id" 
     == [holdup("a", :translate(:fr, 1), 5, 2), holdup("b", :translate(:en, 1), 5, 2)]
 }
 
+test "drafts that refer to different entries aren't listed as ready to approve" {
+  var desk = Desk {}
+  desk.approve("appeals", "Appeals")
+  desk.save("fees", :en, "Fees\n[[appeals]]")
+  desk.save("fees", :fr, "Droits")
+  mismatch = Mismatch { only_english: [id("appeals")], only_french: [] }
+  expect desk.ranked() == [holdup("fees", :reconcile(1, 1, mismatch), 2, 1)]
+  desk.save("fees", :fr, "Droits\n[[appeals|appels]]")
+  expect desk.ranked() == [holdup("fees", :approve(1, 2), 2, 1)]
+}
+
 type Place = Int where 0 <= it < 5
-data Step { entry: Place, targets: List<Place>, only_in: Language? }
+type Action = approve | save(Language) | edit_in_place(Language) | break_in_place(Language)
+data Step { entry: Place, targets: List<Place>, action: Action }
+
+fn links_to(targets: [Id]) -> Text { targets.map(target => " [[{target}]]").join("") }
 
 fn desk_after(steps: [Step]) -> Desk {
   var desk = Desk {}
   for step in steps {
-    source = "Title\n" + step.targets.first_items(2).map(target => "[[{target}]] ").join("")
-    if step.only_in is some(language) {
-      desk.save("{step.entry}", language, source)
-    } else {
-      desk.approve("{step.entry}", source)
+    name = "{step.entry}"
+    source = "Title\n" + links_to(step.targets.first_items(2).map(target => id("{target}")))
+    match step.action {
+      :approve => desk.approve(name, source)
+      :save(language) => desk.save(name, language, source)
+      :edit_in_place(language) => desk.put(
+        id(name),
+        language,
+        :written(revision(max(desk.number(id(name), language), 1), source)),
+      )
+      :break_in_place(language) =>
+        desk.put(id(name), language, :malformed(max(desk.number(id(name), language), 1)))
     }
   }
 
   desk
 }
 
-test "doing every listed job publishes every latest draft" (steps: List<Step>) {
-  var desk = desk_after(steps)
-  for job in desk.ranked() {
-    latest = desk.drafts.get(job.id) else Latest {}
-    draft = if job.need is :translate(:fr, _) { latest.french } else { latest.english }
-    desk.approve("{job.id}", if draft is :written(it) { it.wording.source } else { "New" })
+// Does just what the list says. It saves nothing that the step doesn't ask for.
+fn Desk.take_step(edit self, job: Holdup) {
+  name = "{job.id}"
+  match job.need {
+    :write => {
+      expect Language.all.all(language => @draft(job.id, language) is :absent)
+      for language in Language.all { @save(name, language, "New") }
+    }
+    :translate(from, number) =>
+      @save(name, from.other(), "Translated " + @named(job.id, from, number).wording.source)
+    :approve(english, french) => {
+      expect @number(job.id, :en) == english and @number(job.id, :fr) == french
+    }
+    :reconcile(english, french, mismatch) => {
+      expect not (mismatch.only_english + mismatch.only_french).is_empty()
+      @save(name, :en, @named(job.id, :en, english).wording.source + links_to(mismatch.only_french))
+      @save(name, :fr, @named(job.id, :fr, french).wording.source + links_to(mismatch.only_english))
+    }
+    :repair(language, number) => {
+      expect @draft(job.id, language) == :malformed(number)
+      @save(name, language, "Mended\n" + links_to(@references_to_restore(job.id, language)))
+      return
+    }
   }
+
+  @approve_latest(job.id)
+}
+
+// A mended draft gets the other language's references, or else those that were last approved.
+fn Desk.references_to_restore(self, entry: Id, language: Language) -> List<Id> {
+  if @draft(entry, language.other()) is :written(other) { return other.wording.references.keys() }
+  last = (@approved.get(entry) else return []).last() else return []
+  last.references().keys()
+}
+
+// An entry takes at most three steps: a repair in each language, and then an approval.
+fn Desk.do_jobs(edit self, entries: [Id]) {
+  for _ in 0..3 {
+    for job in @ranked() {
+      if entries.has(job.id) { @take_step(job) }
+    }
+  }
+}
+
+test "no listed step is refused, and doing them all publishes every latest draft" (
+  steps: List<Step>,
+) {
+  var desk = desk_after(steps)
+  desk.do_jobs(desk.ranked().map(job => job.id))
 
   chosen = edition.assemble(desk.approved)
   expect desk.ranked().is_empty() and held_back(desk.approved, chosen).is_empty()
   for name, latest in desk.drafts {
-    expect latest.english is :written(draft)
-      and chosen.pairs[name].english.wording.source == draft.wording.source
+    expect latest.english is :written(english)
+      and chosen.pairs[name].english.wording.source == english.wording.source
+    expect latest.french is :written(french)
+      and chosen.pairs[name].french.wording.source == french.wording.source
   }
 }
 
 // With one step for each entry, a job holds up just what's unpublished when all the others are
 // done.
 test "a job's count is what would still wait if only it were left" (all_steps: List<Step>) {
-  steps = Map.of(all_steps, step => (step.entry, step)).values()
+  readable = all_steps.filter(step => step.action is not :break_in_place(_))
+  steps = Map.of(readable, step => (step.entry, step)).values()
   for job in desk_after(steps).ranked() {
     var desk = desk_after(steps.filter_map(step => {
-      if id("{step.entry}") == job.id { none } else { Step { ..step, only_in: none } }
+      if id("{step.entry}") == job.id { none } else { Step { ..step, action: :approve } }
     }))
 
     for name in ["0", "1", "2", "3", "4"] {

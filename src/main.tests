@@ -377,3 +377,20 @@ test "a draft that's broken in place is listed, and neither it nor a stray file 
     expect live_files()["contents.txt"] == "fees en 1 = fr 1\n"
   })
 }
+
+test "the list doesn't ask for an approval that would be refused" with scenarios {
+  with_workspace(() => {
+    approve_both("appeals", 1, "Appeals", "Appels")
+    approve_both("fees", 1, "Fees", "Droits")
+    save_both("fees", "Fees\n[[appeals]]", "Droits de retard")
+    expect both("status")
+      .ends_with("fees  revise en 2 or fr 2, since only the English refers to appeals\n")
+    expect refusal("approve fees --en 2 --fr 2")
+      == "can't approve fees: only the English refers to appeals"
+
+    _ = both("save fees fr -", "Droits\n[[appeals]]")
+    expect both("status").ends_with("fees  compare en 2 with fr 3, and approve\n")
+    _ = both("approve fees --en 2 --fr 3")
+    expect both("status").ends_with("No translations are outstanding.\n")
+  })
+}

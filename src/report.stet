@@ -55,6 +55,7 @@ fn next_step(need: Need) -> Text {
     :write => "write it in both languages"
     :translate(from, number) => "translate {from.name} {number} into {from.other().title}"
     :approve(english, french) => "compare en {english} with fr {french}, and approve"
+    :reconcile(english, french, mismatch) => "revise en {english} or fr {french}, since {mismatch}"
     :repair(language, number) => "save {language.name} {number} again, since an edit broke it"
   }
 }
