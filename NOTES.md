@@ -2,6 +2,7 @@
 
 ## Open questions about the spec
 - **What do readers see while a section's newest pair is held back?** Its newest older pair whose references are all ready. A section with no such pair is left out. The other reading is to drop the section, but then one approval could take down guidance that's live, and all that refers to it.
+- **Which translation holds up an entry that has two ways to go out?** Say that `b` refers to `a`, whose older pair waits for `x` and whose newer pair waits for `y`. Either translation would publish `b`, so it's counted under neither, since the list counts what *can't* go out without a step. `y` gets `a`'s newer wording, and `x` gets only itself. The other reading is to count `b` under both, which would rank them higher.
 - **Where is a term defined?** In an entry of its own, which is saved, approved and held back just as a section is. So a term can't be defined twice, or vanish when some section is revised.
 - **Which pair is newest when two cross,** as English 3 with French 2 and English 2 with French 3 do? The one whose revision numbers add up to more, and on a tie the one approved later. Neither language outranks the other.
 - **How is "the most material" measured?** In words of unpublished wording. A revised entry counts whole, however little of it changed.
@@ -19,11 +20,12 @@
 - Saving the same text as the latest revision adds no revision.
 - A revision that's edited in place counts as unpaired. Its approved wording stays live until it's approved again.
 - If an entry's two latest drafts refer to different entries, the list says how they differ, and asks for a revision and not an approval. It counts them as needing all that either one refers to.
+- Nobody is asked to write an entry that only an older pair refers to, so the counts don't treat that pair as a way to go out.
 - Entries that refer to each other go live together.
 - A damaged or hand-edited file in approvals/ stops publishing, and what's live stays. If such a file is deleted, the next publish takes down its entry and those that need it.
 - A publish replaces a live edition whose files were changed, added to or removed.
 - With nothing ready, a publish still makes an edition, whose two contents pages say that nothing has been published.
-- An entry's words are those of its longest unpublished wording in either language. Equal totals are ranked by the number of entries, and then by id.
+- An entry's words are those of its longest unpublished wording in either language, among its latest drafts and its newest pair. Equal totals are ranked by the number of entries, and then by id.
 - A term's page ends with the other language's term, and each language lists its terms in its own alphabetical order.
 - An id's name starts with a letter or a digit, and has at most 242 bytes, so that it fits in a file's name.
 - Links inside a workspace aren't followed, and files in drafts/ or approvals/ whose names `both` wouldn't use are ignored.

@@ -49,7 +49,7 @@ Now open guide/live/en/index.html or guide/live/fr/index.html. Point a web serve
 
 The exit code is 0 for success (even if something is held back), 1 for a refusal or a failure, and 2 for a malformed command line. Commands take turns, and each is safe to repeat after a crash.
 
-In the list, `words` and `entries` count the unpublished sections and terms that can't go out without that step, directly or through other references, including the entry itself.
+In the list, `words` and `entries` count the unpublished sections and terms that can't go out without that step, directly or through other references, including the entry itself. They're the ones whose latest wording would still wait after every other step on the list.
 
 ## Writing
 

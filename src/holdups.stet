@@ -1,9 +1,7 @@
 // Works out what isn't published, and which translations it's waiting for.
-import graph { Graph }
 import ./edition { Approved, Edition }
 import ./entry { Id, Language }
 import ./pair { Mismatch, Number, Pair, Revision }
-import ./wording { Wording }
 
 // An entry's latest revision in one language. An edit in place can leave it malformed.
 pub type Draft = absent | malformed(Number) | written(Revision)
@@ -19,7 +17,8 @@ pub type Need =
   | reconcile(english: Number, french: Number, Mismatch)  // As they stand, they can't be approved.
   | repair(Language, Number)
 
-// `words` and `entries` count what waits for this job, which includes the entry itself.
+// `words` and `entries` count the entries whose latest wording would still wait if this were the
+// only job left. That includes the entry itself.
 pub data Holdup { id: Id, need: Need, words: Int, entries: Int }
 
 pub fn held_back(approved: Approved, chosen: Edition) -> List<HeldBack> {
@@ -35,60 +34,112 @@ pub fn held_back(approved: Approved, chosen: Edition) -> List<HeldBack> {
 // Lists every job, starting with the one that holds up the most words.
 pub fn rank(drafts: Map<Id, Latest>, approved: Approved, chosen: Edition) -> List<Holdup> {
   pieces = unpublished(drafts, approved, chosen)
-  dependents = dependents_of(pieces, chosen)
+  routes = Routes(pieces, approved, chosen)
   var holdups = List<Holdup>()
   for at, piece in pieces {
     need = piece.need else continue
-
-    // An entry may have both a held pair and a later draft. It counts once, as the longer one.
-    var words = Map<Id, Int>()
-
-    // allow(slow-guard): it checks the list of starts, which has one item.
-    for reached in dependents.reachable([at]) {
-      edit longest = words.get_or_insert(pieces[reached].id, 0)
-      longest = max(longest, pieces[reached].words)
-    }
-
-    holdups.push(Holdup { id: piece.id, need, words: words.values().sum(), entries: words.size })
+    waiting = routes.waiting_for(at)
+    words = waiting.sum(other => pieces[other].words)
+    holdups.push(Holdup { id: piece.id, need, words, entries: waiting.size })
   }
 
   holdups.sorted_by(holdup => (-holdup.words, -holdup.entries, holdup.id.sort_key()))
 }
 
-// Unpublished wording: a held pair, which needs no work itself, or else an entry's unpaired drafts.
-type Piece { id: Id, need: Need?, words: Int = 0, references: Set<Id> = Set() }
+// An entry whose latest wording isn't live. With no need, that wording is a held pair.
+type Piece { id: Id, need: Need? = none, words: Int = 0, references: Set<Id> = Set() }
 
-fn Piece.include(edit self, text: Wording) {
-  @words = max(@words, text.word_count())
-  @references.add_all(text.references)
-}
-
-// Held pairs come first.
 fn unpublished(drafts: Map<Id, Latest>, approved: Approved, chosen: Edition) -> List<Piece> {
-  var pieces = List<Piece>()
+  var pieces = Map<Id, Piece>(), mentioned = Set<Id>()
   for held in held_back(approved, chosen) {
-    var piece = Piece { id: held.id, need: none }
-    for language in Language.all { piece.include(held.newest.side(language).wording) }
-    pieces.push(piece)
+    words = max(held.newest.english.wording.word_count(), held.newest.french.wording.word_count())
+    pieces[held.id] = Piece { id: held.id, words, references: held.newest.references() }
+    mentioned.extend(held.missing)
   }
 
   for id, latest in drafts {
-    pairs = if approved.get(id) is some(found) { found[..] } else { [] }
-    if unpaired(id, latest, pair.newest(pairs)) is some(piece) { pieces.push(piece) }
+    newest = pair.newest(if approved.get(id) is some(found) { found[..] } else { [] })
+    need = next_step(latest, newest) else continue
+    edit piece = pieces.get_or_insert(id, Piece { id })
+    piece.need = need
+
+    // Drafts take the place of a held pair. A broken one is taken to keep that pair's references.
+    revisions = [ahead(latest.english, :en, newest), ahead(latest.french, :fr, newest)]
+    if revisions.any(revision => revision is not none) { piece.references = Set() }
+    for revision in revisions {
+      text = (revision else continue).wording
+      piece.words = max(piece.words, text.word_count())
+      piece.references.add_all(text.references)
+      mentioned.add_all(text.references)
+    }
   }
 
-  var unwritten = Set<Id>()
-  for piece in pieces { unwritten.add_all(piece.references) }
-  for piece in pieces { unwritten.swap_remove(piece.id) }
-  unwritten.retain(id => not chosen.pairs.has(id))
-  pieces + unwritten.map(id => Piece { id, need: :write })
+  mentioned.retain(id => not pieces.has(id) and not chosen.pairs.has(id))
+  pieces.values() + mentioned.map(id => Piece { id, need: :write })
 }
 
-fn unpaired(id: Id, latest: Latest, newest: read Pair?) -> Piece? {
-  var piece = Piece { id, need: try next_step(latest, newest) }
-  if ahead(latest.english, :en, newest) is some(draft) { piece.include(draft.wording) }
-  if ahead(latest.french, :fr, newest) is some(draft) { piece.include(draft.wording) }
-  piece
+// A route is one way for an entry to go out: by its latest wording, or by an earlier pair that
+// stands in. Route n is piece n's latest wording, and the stand-ins come after all of those.
+type Routes {
+  owners: List<Int>,            // for each route, its piece
+  counts: List<Int>,            // for each piece, how many routes it has
+  dependents: List<List<Int>>,  // for each piece that isn't live, the routes that refer to it
+}
+
+fn Routes.new(pieces: [Piece], approved: Approved, chosen: Edition) -> Routes {
+  var positions = Map<Id, Int>()
+  for at, piece in pieces { positions[piece.id] = at }
+
+  var routes = Routes {
+    owners: [],
+    counts: List.filled(pieces.size, 0),
+    dependents: List.filled(pieces.size, List<Int>()),
+  }
+
+  for at, piece in pieces { routes.add(at, piece.references, positions, chosen) }
+  for at, piece in pieces {
+    // A held pair that's the latest wording is added twice, which does no harm, as both copies are
+    // blocked together.
+    for earlier in approved.get(piece.id) else continue {
+      // No job leads to a pair that refers to an entry which nobody is asked to write.
+      if earlier.references().all(target => chosen.pairs.has(target) or positions.has(target)) {
+        routes.add(at, earlier.references(), positions, chosen)
+      }
+    }
+  }
+
+  routes
+}
+
+fn Routes.add(
+  edit self,
+  piece: Int,
+  references: Set<Id>,
+  positions: Map<Id, Int>,
+  chosen: Edition,
+) {
+  for target in references {
+    if not chosen.pairs.has(target) { @dependents[positions[target]].push(@owners.size) }
+  }
+
+  @owners.push(piece)
+  @counts[piece] += 1
+}
+
+// Returns the pieces whose latest wording can't go out without this one's job. What refers to an
+// entry is only blocked once every route of that entry is.
+fn Routes.waiting_for(self, job: Int) -> List<Int> {
+  var blocked = Set.of([job]), unvisited: List<Int> = [job], blocked_counts = Map<Int, Int>()
+  while unvisited.pop() is some(route) {
+    piece = @owners[route]
+    blocked_counts.increment(piece)
+    if blocked_counts[piece] < @counts[piece] { continue }
+    for dependent in @dependents[piece] {
+      if blocked.add(dependent) { unvisited.push(dependent) }
+    }
+  }
+
+  blocked.keys().filter(route => route < @counts.size)
 }
 
 // Returns the draft unless the newest pair has it. It compares the wording and not the revision's
@@ -139,20 +190,4 @@ fn next_step(latest: Latest, newest: read Pair?) -> Need? {
       :approve(english.number, french.number)
     }
   }
-}
-
-// Has an edge from each piece to those that can't go out before it does. A reference to an entry
-// that isn't ready waits for that entry's held pair, or if it has none, for its drafts.
-fn dependents_of(pieces: [Piece], chosen: Edition) -> Graph {
-  var first_piece = Map<Id, Int>()
-  for at, piece in reverse pieces { first_piece[piece.id] = at }
-
-  var dependents = List.filled(pieces.size, List<Int>())
-  for at, piece in pieces {
-    for target in piece.references {
-      if not chosen.pairs.has(target) { dependents[first_piece[target]].push(at) }
-    }
-  }
-
-  Graph.of_lists(dependents)
 }

@@ -208,3 +208,82 @@ test "a job's count is what would still wait if only it were left" (all_steps: L
     expect job.words == waiting.sum(step => 1 + min(step.targets.size, 2))
   }
 }
+
+test "an entry with two ways to go out isn't held up by either" {
+  var desk = Desk {}
+  desk.approve("a", "A\n[[x]]")
+  desk.approve("a", "A\n[[y]]")
+  desk.approve("b", "B\none two three four five six [[a]]")
+  desk.save("x", :en, "X")
+  desk.save("y", :en, "Y")
+  expect desk.ranked()
+    == [holdup("y", :translate(:en, 1), 3, 2), holdup("x", :translate(:en, 1), 1, 1)]
+
+  // Once both ways lead through y, b does wait for it.
+  desk.save("x", :en, "X\n[[y]]")
+  expect desk.ranked()
+    == [holdup("y", :translate(:en, 1), 13, 4), holdup("x", :translate(:en, 2), 2, 1)]
+}
+
+test "a later draft that drops a reference is a way out too" {
+  var desk = Desk {}
+  desk.approve("a", "A\n[[x]]")
+  desk.approve("b", "B\n[[a]]")
+  desk.save("a", :en, "A")
+  desk.save("x", :en, "X")
+  expect desk.ranked()
+    == [holdup("a", :translate(:en, 2), 2, 1), holdup("x", :translate(:en, 1), 1, 1)]
+}
+
+// The words of the entry's newest pair if that isn't live, or of a draft that isn't in that pair.
+fn Desk.unpublished_words(self, entry: Id) -> Int {
+  newest = (@approved.get(entry) else []).last()
+  is_live = edition.assemble(@approved).pairs.get(entry) == newest
+  var longest = 0
+  for language in Language.all {
+    paired = newest?.side(language).wording
+    if paired is some(text) and not is_live { longest = max(longest, text.word_count()) }
+    if @draft(entry, language) is :written(draft) and paired?.source != draft.wording.source {
+      longest = max(longest, draft.wording.word_count())
+    }
+  }
+
+  longest
+}
+
+// This really does the other jobs, and asks `assemble` what's still not out.
+fn Desk.check_counts(self) {
+  jobs = @ranked()
+  for job in jobs {
+    var rest = copy self
+    rest.do_jobs(jobs.map(other => other.id).filter(other => other != job.id))
+    chosen = edition.assemble(rest.approved)
+    var waiting = Set.of([job.id])
+    for entry, pairs in rest.approved {
+      if chosen.pairs.get(entry) != pairs.last() { waiting.add(entry) }
+    }
+
+    expect job.entries == waiting.size
+    expect job.words == waiting.keys().sum(entry => @unpublished_words(entry))
+  }
+}
+
+test "a job's count is what would still wait after all the others, whatever came before" (
+  steps: List<Step>,
+) {
+  desk_after(steps.first_items(16)).check_counts()
+}
+
+// Generated steps seldom leave two held pairs that something else waits for, so this tries them
+// all.
+test "the counts are right for each way that an entry can have two pairs and a draft" {
+  bodies = ["", "[[x]]", "[[y]]", "[[x]] [[y]]", "[[b]] [[x]]"]
+  var desk = Desk {}
+  desk.approve("a", "First\n{each(bodies)}")
+  desk.approve("a", "Second pair\n{each(bodies)}")
+  if each(false, true) { desk.save("a", :fr, "Brouillon\n{each(bodies)}") }
+  desk.approve("b", "B\none two three [[a]]")
+  if each(false, true) { desk.save("x", :en, "X") }
+  desk.save("y", :en, each("Y", "Y\n[[x]]"))
+  desk.check_counts()
+}
