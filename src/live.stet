@@ -33,8 +33,53 @@ pub fn state(space: Workspace, chosen: Edition) -> State {
   }
 }
 
+// Whether a look for the edition's folder gave this answer.
+spec fn was_found(number: Int, answer: Bool) -> Bool {
+  any io.Folder.exists(_, path) returned found { path == path_of(number) and found == answer }
+}
+
 // Finishes or discards what an interrupted publish left. It may be interrupted itself.
 pub fn recover(space: Workspace) -> Recovery {
+  claim never uses files except [
+    files.read,
+    io.Folder.sync,
+    io.Folder.rename,
+    io.Folder.remove,
+    io.Folder.remove_tree,
+  ]
+
+  // The link is only flipped to an edition that exists, once its name is durable.
+  claim before io.Folder.rename(_, from, to, durable, into) {
+    from == next_link
+      and to == live_link
+      and durable
+      and into is none
+      and io.Folder.sync(path: workspace.editions) returned _
+      and any linked_edition(_, link) returned some(number) {
+        link == next_link and was_found(number, true)
+      }
+  }
+
+  // A whole staging is never discarded, and nothing but the staging and its link is removed.
+  claim before io.Folder.remove(_, path, durable) {
+    path == next_link and durable and any linked_edition(_, link) returned staged {
+      link == next_link and if staged is some(number) { was_found(number, false) }
+    }
+  }
+
+  claim before io.Folder.remove_tree(_, path, _) {
+    path == staging and io.Folder.remove(path: next_link) returned _
+  }
+
+  // It either finishes or discards, and says which.
+  claim if succeeds {
+    if result is :finished(number) {
+      linked_edition(link: next_link) returned some(number) and io.Folder.rename returned _
+    } else {
+      io.Folder.remove_tree returned _ and io.Folder.rename never called
+    }
+  }
+
   folder = space.folder
   staged = linked_edition(folder, next_link)
   if staged is some(number) and folder.exists(path_of(number)) {
@@ -57,6 +102,59 @@ pub fn publish(space: Workspace, chosen: Edition) -> Published {
   }
 
   claim before io.Folder.save(_, _, _, _, _) { not io.Folder.sync_tree called }
+
+  // The steps come in order, and each is durable before the next. The link that replaces `live`
+  // leads to the folder that the staging became.
+  claim before file_details.make_symlink_below(_, link, _) {
+    link == next_link
+      and io.Folder.sync_tree(path: staging) returned _
+      and file_details.make_symlink_below never called
+  }
+
+  claim before io.Folder.rename(_, from, to, durable, into) {
+    durable and into is none and any unused_number(_, _) returned number {
+      file_details.make_symlink_below(to: path_of(number)) returned _
+        and if from == staging {
+          to == path_of(number) and after file_details.make_symlink_below(_, _, _) returned _ {
+            io.Folder.sync(path: "") returned _
+          }
+        } else {
+          from == next_link
+            and to == live_link
+            and io.Folder.rename(from: staging, to: path_of(number)) returned _
+        }
+    }
+  }
+
+  // It only writes and removes in the staging, and removes nothing once the link is made.
+  claim never uses files except [
+    files.read,
+    io.Folder.make_folders,
+    io.Folder.save,
+    io.Folder.sync_tree,
+    io.Folder.sync,
+    io.Folder.remove_tree,
+    io.Folder.rename,
+    file_details.make_symlink_below,
+  ]
+
+  claim before io.Folder.save(_, path, _, _, _) { path.starts_with("{staging}/") }
+  claim before io.Folder.make_folders(_, path, _, _) { path.starts_with("{staging}/") }
+  claim before io.Folder.remove_tree(_, path, _) {
+    path == staging and file_details.make_symlink_below never called
+  }
+
+  // It says that an edition is newly live exactly if it flipped the link to that edition.
+  claim if succeeds {
+    if result.is_new {
+      file_details.make_symlink_below(to: path_of(result.number)) returned _
+        and io.Folder.rename(from: next_link, to: live_link) returned _
+    } else {
+      holds(number: result.number) returned true
+        and linked_edition(link: live_link) returned some(result.number)
+        and io.Folder.rename never called
+    }
+  }
 
   folder = space.folder
   files = pages.render(chosen)
@@ -101,8 +199,21 @@ fn holds(folder: io.Folder, number: Int, files: Files) -> Bool {
 }
 
 fn unused_number(folder: io.Folder, current: Int?) -> Int {
+  // The staging can't be renamed over an edition that a reader may be in.
+  claim if succeeds {
+    result > (current else 0) and any io.Folder.list_names(_, path) returned names {
+      path == workspace.editions and every name in names { name.to_int() != result }
+    }
+  }
+
   var highest = current else 0
-  for name in folder.list_names(workspace.editions) {
+  listed = folder.list_names(workspace.editions)
+  for at, name in listed {
+    invariant highest >= (current else 0)
+    invariant every seen in listed[..at] {
+      if seen.to_int() is some(used) { used <= highest }
+    }
+
     if name.to_int() is some(number) { highest = max(highest, number) }
   }
 
@@ -111,6 +222,16 @@ fn unused_number(folder: io.Folder, current: Int?) -> Int {
 
 // Returns none if there's no such link. The edition that it names may not exist.
 fn linked_edition(folder: io.Folder, link: Str) -> Int? {
+  claim if succeeds {
+    if result is some(number) {
+      any file_details.link_target_in(_, path) returned target {
+        path == link and target.utf8_lossy() == path_of(number)
+      }
+    } else {
+      io.Folder.stat(path: link) returned none
+    }
+  }
+
   stat = try folder.stat(link)
   if stat.kind is :link {
     target = file_details.link_target_in(folder, link).utf8_lossy()
