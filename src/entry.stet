@@ -46,6 +46,9 @@ pub Id is Shown {
 pub fn Id.slug(self) -> Text { "{@kind.name}-{@name}" }
 
 pub fn Id.from_slug(slug: Str) -> Id? {
+  // So no two entries share a file.
+  claim every id: Id { (result == id) == (slug == id.slug()) }
+
   (kind, name) = slug.cut('-')
   Id { kind: try Kind.from_name(kind), name: try Name.of(try name) }
 }
