@@ -79,7 +79,12 @@ pub fn load_all(space: Workspace) -> Approved {
 }
 
 // An `add` that was killed may have left an approval that a power cut could still take away.
-pub fn make_durable(space: Workspace) { space.folder.sync(workspace.approvals) }
+pub fn make_durable(space: Workspace) {
+  claim never uses files except [io.Folder.sync]
+  claim if succeeds { io.Folder.sync(path: workspace.approvals) returned _ }
+
+  space.folder.sync(workspace.approvals)
+}
 
 // A damaged file is never skipped, since that would take its entry down.
 fn load(space: Workspace, id: Id) -> List<Pair> {

@@ -11,8 +11,35 @@ const read_only = 0o444
 
 pub data Saved { number: Number, is_new: Bool }
 
+// Whether the revision's file was read, and had this text.
+spec fn has_text(id: Id, language: Language, number: Number, text: Str) -> Bool {
+  any io.Folder.read(_, path, _) returned found {
+    path == path_of(id, language, number) and found == text.bytes
+  }
+}
+
 // Adds a revision, unless the latest one has this very text. So it's safe to repeat after a crash.
 pub fn save(space: Workspace, id: Id, language: Language, text: Wording) -> Saved {
+  // `save_new` fails if the name is taken, so no revision is ever replaced or removed.
+  claim never uses files except [
+    files.read,
+    io.Folder.make_folders,
+    io.Folder.sync,
+    io.Folder.save_new,
+  ]
+
+  // The revision that it names has this text, and is durable.
+  claim if succeeds {
+    if result.is_new {
+      any io.Folder.save_new(_, path, saved, _, durable) returned _ {
+        path == path_of(id, language, result.number) and saved == text.source.bytes and durable
+      }
+    } else {
+      has_text(id, language, result.number, text.source)
+        and io.Folder.sync(path: folder_of(id)) returned _
+    }
+  }
+
   space.folder.make_folders(folder_of(id))
   var number: Number = 1
   if latest_number(space, id, language) is some(latest) {
@@ -31,6 +58,10 @@ pub fn save(space: Workspace, id: Id, language: Language, text: Wording) -> Save
 
 // Reads a revision as it stands now, which may be after an edit in place.
 pub fn load(space: Workspace, id: Id, language: Language, number: Number) -> Revision {
+  claim if succeeds {
+    result.number == number and has_text(id, language, number, result.wording.source)
+  }
+
   path = path_of(id, language, number)
   bytes = space.folder.read(path) catch io.Error { reason: :missing, .. } {
     fail Refusal { message: "{id} has no {language.title} revision {number}" }

@@ -7,7 +7,7 @@ import ./edition { Approved, Edition }
 import ./entry { Id, Language }
 import ./holdups
 import ./live
-import ./pair { Number, Pair }
+import ./pair { Number, Pair, Revision }
 import ./report
 import ./workspace { Refusal, Workspace }
 
@@ -36,6 +36,59 @@ Options is cli.Cli { folder as "WORKSPACE", command as "COMMAND" }
 Save is cli.Cli { language as "LANGUAGE", file as "FILE" }
 Approve is cli.Cli { english as "--en N", french as "--fr N" }
 
+// Only the last six of these change any file, and each of them has claims of its own.
+claim never uses files except [
+  files.read,
+  io.Folder.open_to_edit,
+  io.Folder.lock,
+  workspace.create,
+  drafts.save,
+  approvals.add,
+  approvals.make_durable,
+  live.recover,
+  live.publish,
+]
+
+// `live` is only ever replaced, in one step. No draft, approval or numbered edition is moved or
+// removed.
+claim before io.Folder.rename(_, from, to, _, _) {
+  (from == "next" and to == "live") or (from == "editions/staging" and to.starts_with("editions/"))
+}
+
+claim before io.Folder.remove(_, path, _) { path == "next" }
+claim before io.Folder.remove_tree(_, path, _) { path == "editions/staging" }
+
+claim before io.Folder.save(_, path, _, _, _) {
+  path.starts_with("editions/staging/") or path.starts_with("approvals/")
+}
+
+// A pair is only recorded at an editor's word, and holds the two revisions that they named.
+claim before approvals.add(_, id, approved) {
+  any cli.read<Options>(_, _, _, _, _) returned options {
+    options.command is :approve(name, numbers)
+      and Id.parse(name) == id
+      and was_drafted(id, :en, numbers.english, approved.english)
+      and was_drafted(id, :fr, numbers.french, approved.french)
+  }
+}
+
+// What's published is assembled from the recorded approvals and nothing else, once they're durable.
+claim before live.publish(_, chosen) {
+  live.recover returned _
+    and approvals.make_durable returned _
+    and any approvals.load_all(_) returned recorded {
+      any edition.assemble(approved) returned assembled {
+        identical(approved, recorded) and identical(assembled, chosen)
+      }
+    }
+}
+
+spec fn was_drafted(id: Id, language: Language, number: Number, side: Revision) -> Bool {
+  any drafts.load(_, entry, in_language, numbered) returned draft {
+    entry == id and in_language == language and numbered == number and identical(draft, side)
+  }
+}
+
 fn parse_id(text: Str) -> Id {
   Id.parse(text) else fail Refusal {
     message: "\"{text}\" isn't an id such as fees, 2.1-late-fees or term:dependant",
@@ -49,6 +102,8 @@ fn save(path: Path, id: Id, language: Language, file: cli.FileOrDash) -> Text {
 }
 
 fn approve(path: Path, id: Id, numbers: Approve) -> Text {
+  claim if succeeds { approvals.add returned _ }
+
   space = workspace.open_to_edit(path)
   english = drafts.load(space, id, :en, numbers.english)
   french = drafts.load(space, id, :fr, numbers.french)
@@ -68,6 +123,8 @@ fn backlog(space: Workspace, approved: Approved, chosen: Edition) -> Text {
 }
 
 fn publish(path: Path, edit output: Text) {
+  claim if succeeds { live.publish returned _ }
+
   space = workspace.open_to_edit(path)
   output.add(report.recovery(live.recover(space)))
   approvals.make_durable(space)

@@ -17,6 +17,13 @@ pub type Workspace { pub readonly folder: io.Folder, lock: io.Lock }
 
 // It's safe to repeat this, as after a crash.
 pub fn create(path: Path) {
+  claim never uses files except [
+    files.read,
+    file_changes.claim_folder,
+    io.Folder.open_to_edit,
+    io.Folder.make_folders,
+  ]
+
   if not io.exists("{path}/.both") {
     file_changes.claim_folder(path, ".both", "This is a workspace of `both`.")
   }
