@@ -1,70 +1,62 @@
 // Turns an edition into two static sites, en/ and fr/, whose pages have the same names.
 import markup
-import unicode
 import ./edition { Edition }
-import ./entry { Id, Kind, Language }
-import ./wording { Block, Span }
+import ./entry { Language }
+import ./layout { Address, Line, Link, Page, Run }
 
 // The text of each file, by its path inside the edition's folder.
 pub type Files = Map<Text, Text>
 
 const style: Html = embed "style.html"
 
-data Labels { own_name: Str, contents: Str, sections: Str, terms: Str, empty: Str }
-
-fn labels(language: Language) -> Labels {
-  match language {
-    :en => Labels {
-      own_name: "English",
-      contents: "Contents",
-      sections: "Sections",
-      terms: "Defined terms",
-      empty: "Nothing has been published yet.",
-    }
-    :fr => Labels {
-      own_name: "Français",
-      contents: "Table des matières",
-      sections: "Sections",
-      terms: "Termes définis",
-      empty: "Rien n’a encore été publié.",
-    }
-  }
-}
-
 pub fn render(chosen: Edition) -> Files {
   ids = chosen.pairs.keys().sorted_by(id => id.sort_key())
   var files = Files()
   files["contents.txt"] = ids.map(id => "{id} {chosen.pairs[id]}\n").join("")
   for language in Language.all {
-    site = Site { chosen, language }
-    files["{language.name}/index.html"] = site.index_page(ids)
-    for id in ids {
-      files["{language.name}/{id.slug()}.html"] = site.entry_page(id)
-    }
+    add_page(edit files, chosen, Address { language, id: none })
+    for id in ids { add_page(edit files, chosen, Address { language, id }) }
   }
 
   files
 }
 
-// One language's view of an edition.
-type Site { chosen: read Edition, language: Language }
+fn add_page(edit files: Files, chosen: Edition, address: Address) {
+  proved require layout.has_page(chosen, address)
 
-fn Site.title(self, id: Id) -> Str { @chosen.pairs[id].side(@language).wording.title }
+  files[path_of(address)] = html_of(layout.page(chosen, address))
+}
 
-fn Site.page(self, name: Str, title: Str, content: Html) -> Text {
-  other = @language.other()
+fn file_name(address: Address) -> Text {
+  if address.id is some(id) { "{id.slug()}.html" } else { "index.html" }
+}
+
+fn path_of(address: Address) -> Text { "{address.language.name}/{file_name(address)}" }
+
+// This is given no edition, so it can only show what the page holds.
+fn html_of(page: Page) -> Text {
+  var content = List<Html>()
+  for run in page.lines.chunks_by(line => line.style is :item) {
+    lines = run.map(line => line_html(page.language, line))
+    content.push(if run[0].style is :item { "<ul>\n{lines}</ul>\n" } else { "{lines}" })
+  }
+
+  if page.other_term is some(term) {
+    content.push("<p>(<i lang=\"{page.language.other().name}\">{term}</i>)</p>\n")
+  }
+
   html: Html = """
     <!doctype html>
-    <html lang="{@language.name}">
+    <html lang="{page.language.name}">
     <meta charset="utf-8">
     <meta name="viewport" content="width=device-width, initial-scale=1">
-    <title>{title}</title>
+    <title>{page.title}</title>
     {style}<nav>
-    <a href="./index.html">{labels(@language).contents}</a>
-    <a href="../{other.name}/{name}.html" lang="{other.name}">{labels(other).own_name}</a>
+    {link_html(page.language, page.home)}
+    {link_html(page.language, page.counterpart)}
     </nav>
     <main>
-    <h1>{title}</h1>
+    <h1>{page.title}</h1>
     {content}</main>
     </html>
 
@@ -72,58 +64,26 @@ fn Site.page(self, name: Str, title: Str, content: Html) -> Text {
   html.into_text()
 }
 
-fn Site.entry_page(self, id: Id) -> Text {
-  approved = @chosen.pairs[id]
-  var content = List<Html>()
-  for run in approved.side(@language).wording.blocks.chunks_by(block => block.is_item) {
-    blocks = run.map(block => @block(block))
-    content.push(if run[0].is_item { "<ul>\n{blocks}</ul>\n" } else { "{blocks}" })
+fn line_html(language: Language, line: Line) -> Html {
+  runs = line.runs.map(run => run_html(language, run))
+  match line.style {
+    :paragraph => "<p>{runs}</p>\n"
+    :item => "<li>{runs}</li>\n"
+    :heading => "<h2>{runs}</h2>\n"
   }
-
-  // A definition ends with the other language's term, as it does in Canadian statutes.
-  if id.kind is :term {
-    other = @language.other()
-    content.push("<p>(<i lang=\"{other.name}\">{approved.side(other).wording.title}</i>)</p>\n")
-  }
-
-  @page(id.slug(), @title(id), "{content}")
 }
 
-fn Site.block(self, block: Block) -> Html {
-  spans = block.spans.map(span => @span(span))
-  if block.is_item { "<li>{spans}</li>\n" } else { "<p>{spans}</p>\n" }
-}
-
-fn Site.span(self, span: Span) -> Html {
-  match span {
+fn run_html(language: Language, run: Run) -> Html {
+  match run {
     :plain(text) => "{text}"
-    :reference(target, label) => link(target, label else @title(target))
+    :link(link) => link_html(language, link)
   }
 }
 
-fn link(target: Id, label: Str) -> Html { "<a href=\"./{target.slug()}.html\">{label}</a>" }
-
-// Sections are in the same order in both languages. Terms are in each language's own.
-fn Site.index_page(self, ids: [Id]) -> Text {
-  words = labels(@language)
-  if ids.is_empty() {
-    return @page("index", words.contents, "<p>{words.empty}</p>\n")
-  }
-
-  sections = ids.filter(id => id.kind is :section)
-  terms = ids.filter(id => id.kind is :term).sorted_by(id => dictionary_key(@title(id)))
-  @page("index", words.contents, "{@list(words.sections, sections)}{@list(words.terms, terms)}")
-}
-
-fn Site.list(self, heading: Str, ids: [Id]) -> Html {
-  if ids.is_empty() { return "" }
-  var items = List<Html>()
-  for id in ids { items.push("<li>{link(id, @title(id))}</li>\n") }
-  "<h2>{heading}</h2>\n<ul>\n{items}</ul>\n"
-}
-
-// Ignores case and accents, so that "école" comes between "droit" and "enfant".
-fn dictionary_key(title: Str) -> List<Char> {
-  spelled_out = unicode.lower(title).replace("œ", "oe").replace("æ", "ae")
-  unicode.nfd(spelled_out).char_list().filter(char => char is not '\u{300}'..='\u{36f}')
+// Writes a link for a page in the folder of `from`.
+fn link_html(from: Language, link: Link) -> Html {
+  name = file_name(link.to)
+  if link.to.language == from { return "<a href=\"./{name}\">{link.label}</a>" }
+  folder = link.to.language.name
+  "<a href=\"../{folder}/{name}\" lang=\"{folder}\">{link.label}</a>"
 }

@@ -1,3 +1,4 @@
+import ./edition
 import ./helpers { id, revision }
 import ./pair { Pair }
 
