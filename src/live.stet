@@ -94,6 +94,12 @@ pub fn recover(space: Workspace) -> Recovery {
   if was_interrupted { :discarded } else { :not_needed }
 }
 
+spec fn was_staged(name: Str, text: Str) -> Bool {
+  any io.Folder.save(_, path, saved, _, _) returned _ {
+    path == "{staging}/{name}" and saved == text.bytes
+  }
+}
+
 // Makes this edition the live one, unless readers already have it. Call `recover` first.
 pub fn publish(space: Workspace, chosen: Edition) -> Published {
   // Nothing is renamed into place unless every write worked, and the staging was then synced.
@@ -102,6 +108,24 @@ pub fn publish(space: Workspace, chosen: Edition) -> Published {
   }
 
   claim before io.Folder.save(_, _, _, _, _) { not io.Folder.sync_tree called }
+
+  // What's staged is all of this edition's files, and nothing else.
+  claim before pages.render(rendered) { identical(rendered, chosen) }
+  claim before io.Folder.save(_, path, saved, _, _) {
+    any pages.render(_) returned files {
+      any name, text in files { path == "{staging}/{name}" and saved == text.bytes }
+    }
+  }
+
+  claim before io.Folder.sync_tree(_, _) {
+    any pages.render(_) returned files {
+      every name, text in files { was_staged(name, text) }
+    }
+  }
+
+  claim before holds(_, _, expected) {
+    any pages.render(_) returned files { identical(files, expected) }
+  }
 
   // The steps come in order, and each is durable before the next. The link that replaces `live`
   // leads to the folder that the staging became.
@@ -182,7 +206,12 @@ fn stage(folder: io.Folder, files: Files) {
     folder.make_folders("{staging}/{language.name}", durable: false)
   }
 
-  for path, text in files { folder.save("{staging}/{path}", text, durable: false) }
+  for path, text in files {
+    invariant every name, done in files { _rest.has(name) or was_staged(name, done) }
+
+    folder.save("{staging}/{path}", text, durable: false)
+  }
+
   folder.sync_tree(staging)
 }
 

@@ -1,7 +1,7 @@
 // Turns an edition into two static sites, en/ and fr/, whose pages have the same names.
 import markup
 import ./edition { Edition }
-import ./entry { Language }
+import ./entry { Id, Language }
 import ./layout { Address, Line, Link, Page, Run }
 
 // The text of each file, by its path inside the edition's folder.
@@ -9,20 +9,67 @@ pub type Files = Map<Text, Text>
 
 const style: Html = embed "style.html"
 
+// Whether the file at this address is the HTML of the page that's laid out for it.
+spec fn is_written(files: Files, chosen: Edition, address: Address) -> Bool {
+  layout.has_page(chosen, address)
+    and html_of(layout.page(chosen, address)) returns _
+    and files.get(path_of(address)) == html_of(layout.page(chosen, address))
+}
+
 pub fn render(chosen: Edition) -> Files {
+  // Every entry has its page in both languages, so every link has a file to lead to.
+  claim every address: Address {
+    if layout.has_page(chosen, address) { is_written(result, chosen, address) }
+  }
+
+  // There's no page for an entry that isn't in the edition.
+  claim every address: Address {
+    if result.has(path_of(address)) { layout.has_page(chosen, address) }
+  }
+
   ids = chosen.pairs.keys().sorted_by(id => id.sort_key())
   var files = Files()
   files["contents.txt"] = ids.map(id => "{id} {chosen.pairs[id]}\n").join("")
-  for language in Language.all {
-    add_page(edit files, chosen, Address { language, id: none })
-    for id in ids { add_page(edit files, chosen, Address { language, id }) }
+  addresses = addresses_of(ids)
+  prove every id: Id { ids.has(id) == chosen.pairs.has(id) }
+  for at, address in addresses {
+    invariant every done in addresses[..at] { is_written(files, chosen, done) }
+
+    add_page(edit files, chosen, address)
   }
 
   files
 }
 
+fn addresses_of(ids: [Id]) -> List<Address> {
+  claim every address: Address {
+    result.has(address) == if address.id is some(id) { ids.has(id) } else { true }
+  }
+
+  addresses_in(:en, ids) + addresses_in(:fr, ids)
+}
+
+fn addresses_in(language: Language, ids: [Id]) -> List<Address> {
+  claim every address: Address {
+    result.has(address)
+      == (address.language == language and if address.id is some(id) { ids.has(id) } else { true })
+  }
+
+  var addresses: List<Address> = [Address { language, id: none }]
+  for id in ids { addresses.push(Address { language, id }) }
+  addresses
+}
+
 fn add_page(edit files: Files, chosen: Edition, address: Address) {
   proved require layout.has_page(chosen, address)
+  claim is_written(files, chosen, address)
+  claim every other: Address {
+    other == address or files.get(path_of(other)) == (old files).get(path_of(other))
+  }
+
+  prove every other: Address { other == address or path_of(other) != path_of(address) } by {
+    paths_differ(other, address)
+  }
 
   files[path_of(address)] = html_of(layout.page(chosen, address))
 }
@@ -32,6 +79,11 @@ fn file_name(address: Address) -> Text {
 }
 
 fn path_of(address: Address) -> Text { "{address.language.name}/{file_name(address)}" }
+
+// No page can take another's place, whatever an entry is named.
+proof fn paths_differ(first: Address, second: Address) {
+  claim first == second or path_of(first) != path_of(second)
+}
 
 // This is given no edition, so it can only show what the page holds.
 fn html_of(page: Page) -> Text {
@@ -82,6 +134,21 @@ fn run_html(language: Language, run: Run) -> Html {
 
 // Writes a link for a page in the folder of `from`.
 fn link_html(from: Language, link: Link) -> Html {
+  // It names the file that its target is written to.
+  claim if link.to.language == from {
+    result.text().starts_with("<a href=\"./" + file_name(link.to).bytes.url_coded() + "\"")
+  }
+
+  claim if link.to.language != from {
+    result.text().starts_with(
+      "<a href=\"../"
+        + link.to.language.name.bytes.url_coded()
+        + "/"
+        + file_name(link.to).bytes.url_coded()
+        + "\""
+    )
+  }
+
   name = file_name(link.to)
   if link.to.language == from { return "<a href=\"./{name}\">{link.label}</a>" }
   folder = link.to.language.name
