@@ -144,6 +144,41 @@ pub fn page(chosen: Edition, address: Address) -> Page {
   page
 }
 
+spec fn links_to(page: Page, target: Id) -> Bool {
+  any line in page.lines {
+    any run in line.runs { run is :link(link) and link.to.id == target }
+  }
+}
+
+// A reader of an entry is never sent somewhere that a reader of its counterpart isn't.
+pub proof fn both_pages_link_alike(chosen: Edition, id: Id, target: Id) {
+  require chosen.pairs.has(id)
+  claim if page(chosen, Address { language: :en, id }) returns english {
+    if page(chosen, Address { language: :fr, id }) returns french {
+      links_to(english, target) == links_to(french, target)
+    }
+  }
+
+  every_page_links_as_its_wording(chosen, chosen.pairs[id].english.wording, target)
+  every_page_links_as_its_wording(chosen, chosen.pairs[id].french.wording, target)
+}
+
+proof fn every_page_links_as_its_wording(chosen: Edition, text: Wording, target: Id) {
+  claim every shown: Page {
+    if shows(chosen, shown, text) { links_to(shown, target) == text.references.has(target) }
+  }
+
+  prove every shown: Page {
+    if shows(chosen, shown, text) and links_to(shown, target) { text.references.has(target) }
+  }
+
+  prove every shown: Page {
+    if shows(chosen, shown, text) and wording.refers_to(text.blocks, target) {
+      links_to(shown, target)
+    }
+  }
+}
+
 fn title_of(chosen: Edition, language: Language, id: Id) -> Str {
   chosen.pairs[id].side(language).wording.title
 }

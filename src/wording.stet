@@ -20,6 +20,15 @@ pub type Wording {
     }
   }
 
+  // And it has nothing else, so no entry waits for one that it doesn't link to.
+  claim every target in @references { refers_to(@blocks, target) }
+
+pub spec fn refers_to(blocks: [Block], target: Id) -> Bool {
+  any block in blocks {
+    any span in block.spans { span is :reference(found, _) and found == target }
+  }
+}
+
 pub table Problem    | message: Str {
   no_title           | "the first line has to be a title"
   reference_in_title | "a title can't hold a reference"
@@ -113,6 +122,8 @@ fn references_in(blocks: [Block]) -> Set<Id> {
       if span is :reference(target, _) { result.has(target) }
     }
   }
+
+  claim every target in result { refers_to(blocks, target) }
 
   var references = Set<Id>()
   for block in blocks {
