@@ -394,3 +394,121 @@ test "the list doesn't ask for an approval that would be refused" with scenarios
     expect both("status").ends_with("No translations are outstanding.\n")
   })
 }
+
+type Place = Int where 0 <= it < 3
+type Small = Int where 1 <= it <= 2
+
+type Action =
+  | save(Place, Language, target: Place?)
+  | edit_in_place(Place, Language, Small, target: Place?)
+  | approve(Place, english: Small, french: Small)
+  | revise_and_approve(Place, target: Place?)
+  | publish
+
+type Actions = List<Action> where it.size <= 12
+
+// Each text has a title that no other has, and at most one reference.
+data ModelText { title: Text, target: Place? }
+data ModelPair { entry: Place, recency: Int, english: ModelText, french: ModelText }
+
+// What the editors did, kept in plain lists.
+type Model { texts: Map<(Place, Language), List<ModelText>> = Map(), pairs: List<ModelPair> = [] }
+
+fn ModelText.source(self) -> Text {
+  if @target is some(target) { "{@title}\n[[{target}]]" } else { @title }
+}
+
+fn Model.save(edit self, entry: Place, language: Language, text: ModelText) -> Int {
+  edit texts = @texts.get_or_insert((entry, language), [])
+  texts.push(text)
+  expect both("save {entry} {language.name} -", text.source())
+    == "Saved {entry} as {language.name} {texts.size}.\n"
+  texts.size
+}
+
+fn Model.approve(edit self, entry: Place, english_number: Int, french_number: Int) {
+  command = "approve {entry} --en {english_number} --fr {french_number}"
+  if @texts.get((entry, :en))?.get(english_number - 1) is some(english)
+      and @texts.get((entry, :fr))?.get(french_number - 1) is some(french)
+      and english.target == french.target {
+    _ = both(command)
+    @pairs.push(ModelPair { entry, recency: english_number + french_number, english, french })
+  } else {
+    _ = refusal(command)
+  }
+}
+
+// Each round strikes out the entries that refer to a missing one. By the fourth, none is left.
+fn Model.edition(self) -> Map<Place, ModelPair> {
+  var chosen = Map.of(@pairs, approved => (approved.entry, approved))
+  for _ in 0..4 {
+    usable = @pairs.filter(
+      approved => approved.english.target is none
+        or chosen.keys().any(entry => entry == approved.english.target)
+    )
+    chosen =
+      Map.of(usable.sorted_by(approved => approved.recency), approved => (approved.entry, approved))
+  }
+
+  chosen
+}
+
+fn Model.check_live(self) {
+  files = live_files()
+  chosen = @edition()
+  expect files.size == 3 + 2 * chosen.size
+  for entry, approved in chosen {
+    for language in Language.all {
+      var body = ""
+      if approved.english.target is some(target) {
+        body = "<p><a href=\"./section-{target}.html\">{chosen[target].title(language)}</a></p>\n"
+      }
+
+      expect files["{language.name}/section-{entry}.html"].contains(
+        "<h1>{approved.title(language)}</h1>\n{body}</main>"
+      )
+    }
+  }
+}
+
+fn ModelPair.title(self, language: Language) -> Str {
+  if language is :en { @english.title } else { @french.title }
+}
+
+test "readers get just what a plain list of approvals says, and only at a publish" (
+  actions: Actions,
+) with scenarios {
+  set_time_limit(120s)
+  with_workspace(() => {
+    var model = Model {}, published = live_files()
+    for step, action in actions + [:publish] {
+      match action {
+        :save(entry, language, target) =>
+          _ = model.save(entry, language, ModelText { title: "Saved {step}", target })
+        :edit_in_place(entry, language, number, target) => {
+          edit texts = model.texts.get((entry, language)) else continue
+          if number > texts.size { continue }
+          texts[number - 1] = ModelText { title: "Edited {step}", target }
+          write_file(
+            "guide/drafts/section-{entry}/{language.name}-{number}.txt",
+            texts[number - 1].source(),
+          )
+        }
+        :approve(entry, english, french) => model.approve(entry, english, french)
+        :revise_and_approve(entry, target) => {
+          english = model.save(entry, :en, ModelText { title: "English {step}", target })
+          french = model.save(entry, :fr, ModelText { title: "Français {step}", target })
+          model.approve(entry, english, french)
+        }
+        :publish => {
+          _ = both("publish")
+          model.check_live()
+          published = live_files()
+        }
+      }
+
+      power_loss()
+      expect live_files() == published
+    }
+  })
+}

@@ -82,3 +82,51 @@ test "every link has a page, and a page has the same links in both languages" (
     expect between(files["{other}/{name}"], `href="./`, `"`).sorted() == links.sorted()
   }
 }
+
+type Phrase = word | symbols | titled_link | labeled_link
+
+// Returns the phrase as it's typed, and as HTML.
+table spellings(phrase: Phrase, language: Language) -> (Str, Str) {
+  :word         | :en => ("fee", "fee")
+  :word         | :fr => ("coût", "coût")
+  :symbols      | _   => ("a<b&c", "a&lt;b&amp;c")
+  :titled_link  | :en => ("[[term:a]]", `<a href="./term-a.html">child</a>`)
+  :titled_link  | :fr => ("[[term:a]]", `<a href="./term-a.html">enfant</a>`)
+  :labeled_link | :en => ("[[2.1|Q&A]]", `<a href="./section-2.1.html">Q&amp;A</a>`)
+  :labeled_link | :fr => ("[[2.1|en retard]]", `<a href="./section-2.1.html">en retard</a>`)
+}
+
+data Passage { is_item: Bool, is_wrapped: Bool, first: Phrase, rest: List<Phrase> }
+
+fn source_of(passages: [Passage], language: Language) -> Text {
+  passages
+    .map(passage => {
+      typed = ([passage.first] + passage.rest).map(it => spellings(it, language).0)
+      "\n\n{if passage.is_item { "- " } else { "" }}{typed.join(if passage.is_wrapped { "\n" } else { " " })}"
+    })
+    .join("")
+}
+
+fn expected_html(passages: [Passage], language: Language) -> Text {
+  passages
+    .map(passage => {
+      shown = ([passage.first] + passage.rest).map(it => spellings(it, language).1).join(" ")
+      if passage.is_item { "<ul>\n<li>{shown}</li>\n</ul>\n" } else { "<p>{shown}</p>\n" }
+    })
+    .join("")
+    .replace("</ul>\n<ul>\n", "")
+}
+
+// The proofs start at a parsed wording and stop short of the HTML. This goes from end to end.
+test "a page has all that its language's editor typed, in order, and nothing else" (
+  passages: List<Passage>,
+) {
+  english = "Fees" + source_of(passages, :en)
+  french = "Droits" + source_of(passages, :fr)
+  files =
+    files_of([("fees", english, french), ("term:a", "child", "enfant"), ("2.1", "Late", "Retard")])
+  expect between(files["en/section-fees.html"], "<main>\n", "</main>")
+    == ["<h1>Fees</h1>\n" + expected_html(passages, :en)]
+  expect between(files["fr/section-fees.html"], "<main>\n", "</main>")
+    == ["<h1>Droits</h1>\n" + expected_html(passages, :fr)]
+}
