@@ -24,6 +24,7 @@
 - Entries that refer to each other go live together.
 - A damaged or hand-edited file in approvals/ stops publishing, and what's live stays. If such a file is deleted, the next publish takes down its entry and those that need it.
 - A publish replaces a live edition whose files were changed, added to or removed.
+- If `live` is anything but a link to an edition, it's left alone, and nothing is published or finished until it's moved away.
 - With nothing ready, a publish still makes an edition, whose two contents pages say that nothing has been published.
 - An entry's words are those of its longest unpublished wording in either language, among its latest drafts and its newest pair. Equal totals are ranked by the number of entries, and then by id.
 - A term's page ends with the other language's term, and each language lists its terms in its own alphabetical order.

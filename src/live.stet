@@ -60,6 +60,8 @@ pub fn recover(space: Workspace) -> Recovery {
       }
   }
 
+  claim before io.Folder.rename(_, _, _, _, _) { linked_edition(link: live_link) returned _ }
+
   // A whole staging is never discarded, and nothing but the staging and its link is removed.
   claim before io.Folder.remove(_, path, durable) {
     path == next_link and durable and any linked_edition(_, link) returned staged {
@@ -83,7 +85,8 @@ pub fn recover(space: Workspace) -> Recovery {
   folder = space.folder
   staged = linked_edition(folder, next_link)
   if staged is some(number) and folder.exists(path_of(number)) {
-    folder.sync(workspace.editions)  // The crash may have come before step 3 was durable.
+    _ = linked_edition(folder, live_link)  // This fails if `live` has become something else.
+    folder.sync(workspace.editions)        // The crash may have come before step 3 was durable.
     folder.rename(next_link, live_link)
     return :finished(number)
   }

@@ -512,3 +512,19 @@ test "readers get just what a plain list of approvals says, and only at a publis
     }
   })
 }
+
+test "recovery doesn't replace something else that's named live either" with scenarios {
+  with_workspace(() => {
+    prepare_change(is_first: false)
+    _ = both("publish")
+    rewind_to_step(3)
+    main_host().run_function(() => io.remove("guide/live"))
+    write_file("guide/live", "mine")
+    expect refusal(each("recover", "publish"))
+      == "guide/live isn't a link to an edition, so move it away"
+    expect read_file("guide/live") == "mine"
+
+    remove_file("guide/live")
+    expect both("recover").starts_with("Finished an interrupted publish of edition 2.\n")
+  })
+}
