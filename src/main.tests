@@ -1,5 +1,6 @@
 // These tests run the real main on a simulated machine, in a workspace named guide.
 import file_details
+import tasks
 import server/scenarios {
   main_host, power_loss, remove_file, CommandResult, check_all_or_nothing, check_concurrent,
   read_file, run_command, write_file,
@@ -526,5 +527,42 @@ test "recovery doesn't replace something else that's named live either" with sce
 
     remove_file("guide/live")
     expect both("recover").starts_with("Finished an interrupted publish of edition 2.\n")
+  })
+}
+
+test "a link inside the workspace isn't followed, to write or to remove" with scenarios {
+  with_workspace(() => {
+    write_file("guide/private/notes", "mine")
+    main_host().run_function(() => {
+      folder = io.Folder.open_to_edit("guide")
+      file_details.make_symlink_below(folder, "editions/staging", "../private")
+    })
+
+    expect both("publish").starts_with("Discarded the staging")
+    main_host().run_function(() => {
+      folder = io.Folder.open_to_edit("guide")
+      file_details.make_symlink_below(folder, "drafts/section-fees", "../private")
+    })
+
+    expect refusal("save fees en -", "Fees").ends_with("it's a symbolic link, which isn't followed")
+    expect names_in("guide/private") == "notes"
+  })
+}
+
+test "three editors who approve at once beside a publish all keep their pairs" with scenarios {
+  with_workspace(() => {
+    for number in 1..=3 { save_both("fees", "Fees {number}", "Droits {number}") }
+    commands: List<Text> = [
+      "approve fees --en 1 --fr 1",
+      "approve fees --en 2 --fr 2",
+      "approve fees --en 3 --fr 3",
+      "publish",
+    ]
+    simulate(only: [], () => _ = tasks.map(commands, command => both(command)))
+
+    recorded = read_file("guide/approvals/section-fees.json") else ""
+    expect [1, 2, 3].all(number => recorded.count("Fees {number}") == 1)
+    _ = both("publish")
+    expect live_files()["contents.txt"] == "fees en 3 = fr 3\n"
   })
 }

@@ -26,5 +26,12 @@ cmp fees.txt guide/drafts/section-fees/en-1.txt
 expect_exit 1 "$PROGRAM" guide save fees en missing
 expect_text err 'no such file or folder'
 
+# The longest id has to fit in each file's name on a real disk.
+longest=$(printf '%0242d' 0)
+for language in en fr; do expect_exit 0 "$PROGRAM" guide save "$longest" "$language" fees.txt; done
+expect_exit 0 "$PROGRAM" guide approve "$longest" --en 1 --fr 1
+expect_exit 0 "$PROGRAM" guide publish
+expect_text "guide/live/fr/section-$longest.html" 'The fee is $20.'
+
 expect_exit 0 "$PROGRAM" --help
 expect_text out usage
