@@ -66,6 +66,11 @@ pub fn assemble(approved: Approved) -> Edition {
     pairs[id] = best_choice(approved[id], ready)
   }
 
+  // Without this step, the first claim needs the prover's longer search.
+  prove if Set.of(pairs.keys()) returns published {
+    every other: Id { published.has(other) == ready.has(other) }
+  }
+
   Edition { pairs }
 }
 

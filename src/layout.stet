@@ -167,16 +167,6 @@ proof fn every_page_links_as_its_wording(chosen: Edition, text: Wording, target:
   claim every shown: Page {
     if shows(chosen, shown, text) { links_to(shown, target) == text.references.has(target) }
   }
-
-  prove every shown: Page {
-    if shows(chosen, shown, text) and links_to(shown, target) { text.references.has(target) }
-  }
-
-  prove every shown: Page {
-    if shows(chosen, shown, text) and wording.refers_to(text.blocks, target) {
-      links_to(shown, target)
-    }
-  }
 }
 
 fn title_of(chosen: Edition, language: Language, id: Id) -> Str {

@@ -241,7 +241,6 @@ fn unused_number(folder: io.Folder, current: Int?) -> Int {
   var highest = current else 0
   listed = folder.list_names(workspace.editions)
   for at, name in listed {
-    invariant highest >= (current else 0)
     invariant every seen in listed[..at] {
       if seen.to_int() is some(used) { used <= highest }
     }
