@@ -15,6 +15,7 @@
 4. Readers get the newest approved pair that can go out, and nothing is held back without cause.
 5. Whenever a publish crashes, readers have all of the old editions or all of the new, and the next run finishes or discards what was staged.
 6. No saved revision or approval is lost, even if editors work at once or the power fails.
+7. Each listed step can be done as it's written, and is only blamed for what can't go out without it.
 
 ## Other rules that a user would notice
 - Saving the same text as the latest revision adds no revision.

@@ -70,13 +70,36 @@ An edition is written to editions/staging, synced, and only then given its numbe
 
 ## What's proved, and what's tested
 
-Proved, of the edition that's assembled from any set of approved pairs:
-- Each entry in it is one of that entry's approved pairs, with both languages' wording just as it was approved.
-- Both sides of a pair refer to the same entries, and all of those are in the edition. That covers every link that was parsed from the text.
+The proofs follow a wording from `approve` to the files that are staged. They take for granted that the disk gives back what was saved, and that a rename or a sync does what it says. They say nothing of a command that panics or runs out of memory, except that it too keeps to the rules on what's written and in what order.
+
+**Saving and approving**
+- No command replaces or removes a draft. A save that succeeds has synced that very text, under the number that it returns.
+- A pair is only recorded by `approve`, and holds the English and French revisions that the command line named, as they were read then.
+- A new approval keeps all of the entry's earlier ones, in order, and adds nothing else. If the saved file is accepted, it reads back as the same numbers and text. That it's accepted is only tested.
+
+**Choosing an edition**
+- What's published is assembled from the recorded approvals alone, after they've been synced. No entry's file is skipped, and the wording is parsed from the approval's own copy.
+- Each entry in the edition is one of that entry's approved pairs.
+- Both sides of a pair refer to the same entries, and all of those are in the edition. An entry's references are exactly the links that were parsed from its text. The parsing is only tested.
 - Each entry has its newest pair whose references are all in the edition, and no entry is left out if there's any way to publish it.
 
-It's also proved that a publish doesn't give its staging a number, or flip the link to it, if one of its writes failed or before it has been synced.
+**Pages**
+- Every entry in the edition gets a page in both languages, and is listed in both tables of contents. No other entry gets one, and no two pages share a file.
+- An entry's page is laid out from its own language's side of the pair: the title, and all of the text and links, in order. All that it has of the other side is a term's title.
+- Every link in that layout leads to a page that's written, and the HTML for a link names that page's file. Links in the text stay in their language, and an entry's two pages link to the same entries.
+- The rest of the step from a layout to HTML is only tested.
 
-Checked at run time: each stored approval's checksum, and that its two sides still parse and match.
+**Publishing and recovering**
+- A publish stages all of those files and no others. It goes no further if a write failed.
+- It then syncs them, makes the link `next`, renames the staging to an unused number, and renames `next` over `live`. Each step is durable before the following one.
+- No command removes `live` or moves it away. It's only ever replaced, by that one rename. Nothing is removed but `next` and the staging.
+- Every publish recovers first. Recovery flips the link if `next` leads to an edition that exists, and otherwise removes `next` and then the staging. It never discards a staging that got its number.
+- That these steps are enough, whenever a crash comes, is only tested. So is the comparison by which a publish finds that the live edition is already current.
 
-Only tested: parsing the text, storing revisions and approvals, turning an edition into pages and links, the ranking of translations, and the flip and its recovery. Saving, approving and publishing are tested on a simulated disk, with kills, power cuts, disk failures and other commands at the same time. The built program is tested by killing it while a reader checks the live pages, and on 5,000 sections of 300 words, which it publishes in about a second.
+**The list**
+- It only says "approve" of an entry's two latest drafts, and only if they refer to the same entries. An entry's drafts get a step exactly if one of them isn't in its newest pair.
+- Finding the latest drafts, the counts, the order and the printed words are only tested. One test does each step just as it's listed. Others check a step's counts by doing all the other steps, and seeing what still isn't published.
+
+**Checked at run time:** each stored approval's checksum, and that its two sides still parse and match.
+
+**Also only tested:** the names and numbers of draft files, the order of the contents, and that commands take turns. Saving, approving and publishing are tested on a simulated disk, with kills, power cuts, disk failures and other commands at the same time, and generated runs of commands are compared with a plain model. The built program is tested by killing it while a reader checks the live pages, and on 5,000 sections of 300 words, which it publishes in about a second.
