@@ -97,8 +97,8 @@ The proofs follow a wording from `approve` to the files that are staged. They ta
 - That these steps are enough, whenever a crash comes, is only tested. So is the comparison by which a publish finds that the live edition is already current.
 
 **The list**
-- It only says "approve" of an entry's two latest drafts, and only if they refer to the same entries. An entry's drafts get a step exactly if one of them isn't in its newest pair.
-- Finding the latest drafts, the counts, the order and the printed words are only tested. One test does each step just as it's listed. Others check a step's counts by doing all the other steps, and seeing what still isn't published.
+- The step chosen for an entry is only "approve" if its two latest drafts refer to the same entries. A step is chosen exactly if one of those drafts isn't in its newest pair.
+- Finding those drafts and that pair, and listing the steps with their counts, are only tested. One test does each step just as it's listed. Others check a step's counts by doing all the other steps, and seeing what still isn't published.
 
 **Checked at run time:** each stored approval's checksum, and that its two sides still parse and match.
 
