@@ -566,3 +566,25 @@ test "three editors who approve at once beside a publish all keep their pairs" w
     expect live_files()["contents.txt"] == "fees en 3 = fr 3\n"
   })
 }
+
+test "a wording that's approved after drafts were deleted still goes live" with scenarios {
+  with_workspace(() => {
+    approve_both("fees", 1, "Fees\n$20", "Droits\n20 $")
+    approve_both("fees", 2, "Fees\n$25", "Droits\n25 $")
+    main_host().run_function(() => io.remove_tree("guide/drafts/section-fees"))
+    expect both("save fees en -", "Fees\n$30") == "Saved fees as en 3.\n"
+    expect both("save fees fr -", "Droits\n30 $") == "Saved fees as fr 3.\n"
+    _ = both("approve fees --en 3 --fr 3")
+    _ = both("publish")
+    expect live_files()["en/section-fees.html"].contains("$30")
+  })
+}
+
+test "the list doesn't ask for drafts that an approved pair has superseded" with scenarios {
+  with_workspace(() => {
+    approve_both("fees", 1, "Fees\n$20", "Droits\n20 $")
+    approve_both("fees", 2, "Fees\n$25", "Droits\n25 $")
+    for name in ["en-2.txt", "fr-2.txt"] { remove_file("guide/drafts/section-fees/{name}") }
+    expect both("status").ends_with("No translations are outstanding.\n")
+  })
+}
