@@ -172,6 +172,11 @@ fn next_step(latest: Latest, newest: read Pair?) -> Need? {
       and english.wording.references == french.wording.references
   }
 
+  // Approving them is never in vain: no pair that's already approved would count as newer.
+  claim if result is some(:approve(english_number, french_number)) and newest is some(paired) {
+    english_number + french_number >= paired.english.number + paired.french.number
+  }
+
   // There's a step exactly if a latest draft isn't in the newest pair.
   claim (result is none)
     == (is_settled(latest.english, newest?.english) and is_settled(latest.french, newest?.french))

@@ -588,3 +588,44 @@ test "the list doesn't ask for drafts that an approved pair has superseded" with
     expect both("status").ends_with("No translations are outstanding.\n")
   })
 }
+
+type Mishap = revise_one(Language) | revise_both | delete(Language, Small) | delete_all
+
+const mishaps: List<Mishap> = [
+  :revise_one(:en),
+  :revise_both,
+  :delete(:en, 1),
+  :delete(:en, 2),
+  :delete(:fr, 2),
+  :delete_all,
+]
+
+// Returns the revision's number.
+fn save_fees(language: Language, text: Str) -> Int {
+  said = both("save fees {language.name} -", text).trim_suffix(".\n")
+  said.cut_last(' ').1?.to_int() else panic("a save ends with its number")
+}
+
+test "whichever drafts are lost, readers get the wording that was last saved and approved"
+    with scenarios {
+  set_time_limit(120s)
+  with_workspace(() => {
+    history = [Mishap.revise_both, :revise_both, each(mishaps), each(mishaps), :revise_both]
+    for step, mishap in history {
+      match mishap {
+        :revise_one(language) => _ = save_fees(language, "Draft {step}")
+        :revise_both => {
+          english = save_fees(:en, "English {step}")
+          french = save_fees(:fr, "Français {step}")
+          _ = both("approve fees --en {english} --fr {french}")
+          expect both("publish").ends_with("No translations are outstanding.\n")
+          expect live_files()["en/section-fees.html"].contains("<h1>English {step}</h1>")
+          expect live_files()["fr/section-fees.html"].contains("<h1>Français {step}</h1>")
+        }
+        :delete(language, number) =>
+          remove_file("guide/drafts/section-fees/{language.name}-{number}.txt")
+        :delete_all => main_host().run_function(() => io.remove_tree("guide/drafts/section-fees"))
+      }
+    }
+  })
+}
