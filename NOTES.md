@@ -19,11 +19,12 @@
 
 ## Other rules that a user would notice
 - Saving the same text as the latest revision adds no revision.
+- Deleting a draft's file doesn't withdraw its approval. An approved number is never given out again, and drafts that are numbered below the newest pair's aren't listed.
 - A revision that's edited in place counts as unpaired. Its approved wording stays live until it's approved again.
 - If an entry's two latest drafts refer to different entries, the list says how they differ, and asks for a revision and not an approval. It counts them as needing all that either one refers to.
 - Nobody is asked to write an entry that only an older pair refers to, so the counts don't treat that pair as a way to go out.
 - Entries that refer to each other go live together.
-- A damaged or hand-edited file in approvals/ stops publishing, and what's live stays. If such a file is deleted, the next publish takes down its entry and those that need it.
+- A damaged or hand-edited file in approvals/ stops publishing, and saving and approving that entry, and what's live stays. If such a file is deleted, the next publish takes down its entry and those that need it.
 - A publish replaces a live edition whose files were changed, added to or removed.
 - If `live` is anything but a link to an edition, it's left alone, and nothing is published or finished until it's moved away.
 - With nothing ready, a publish still makes an edition, whose two contents pages say that nothing has been published.

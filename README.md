@@ -74,6 +74,7 @@ The proofs follow a wording from `approve` to the files that are staged. They ta
 
 **Saving and approving**
 - No command replaces or removes a draft. A save that succeeds has synced that very text, under the number that it returns.
+- A new revision is numbered above every approved one in its language, even if their files are gone.
 - A pair is only recorded by `approve`, and holds the English and French revisions that the command line named, as they were read then.
 - A new approval keeps all of the entry's earlier ones, in order, and adds nothing else. If the saved file is accepted, it reads back as the same numbers and text. That it's accepted is only tested.
 
@@ -97,7 +98,7 @@ The proofs follow a wording from `approve` to the files that are staged. They ta
 - That these steps are enough, whenever a crash comes, is only tested. So is the comparison by which a publish finds that the live edition is already current.
 
 **The list**
-- The step chosen for an entry is only "approve" if its two latest drafts refer to the same entries. A step is chosen exactly if one of those drafts isn't in its newest pair.
+- The step chosen for an entry is only "approve" if its two latest drafts refer to the same entries, and its newest pair wouldn't outrank them. A step is chosen exactly if one of those drafts is neither in that pair nor older than it.
 - Finding those drafts and that pair, and listing the steps with their counts, are only tested. One test does each step just as it's listed. Others check a step's counts by doing all the other steps, and seeing what still isn't published.
 
 **Checked at run time:** each stored approval's checksum, and that its two sides still parse and match.

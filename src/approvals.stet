@@ -38,7 +38,7 @@ pub fn add(space: Workspace, id: Id, approved: Pair) -> List<Pair> {
 
   claim if succeeds { io.Folder.save returned _ }
 
-  var pairs = if space.folder.exists(path_of(id)) { load(space, id) } else { List<Pair>() }
+  var pairs = load_if_any(space, id)
   if pairs.last() != approved { pairs.push(approved) }
   space.folder.save(path_of(id), encode(id, pairs))
   pairs
@@ -84,6 +84,16 @@ pub fn make_durable(space: Workspace) {
   claim if succeeds { io.Folder.sync(path: workspace.approvals) returned _ }
 
   space.folder.sync(workspace.approvals)
+}
+
+// Returns the entry's pairs, in the order of their approval.
+pub fn load_if_any(space: Workspace, id: Id) -> List<Pair> {
+  claim if succeeds {
+    (io.Folder.exists(path: path_of(id)) returned false and result.is_empty())
+      or was_loaded(id, result)
+  }
+
+  if space.folder.exists(path_of(id)) { load(space, id) } else { [] }
 }
 
 // A damaged file is never skipped, since that would take its entry down.

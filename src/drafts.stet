@@ -2,7 +2,7 @@
 import io
 import ./entry { Id, Language }
 import ./holdups { Draft, Latest }
-import ./pair { Number, Revision }
+import ./pair { Number, Pair, Revision }
 import ./wording { Wording }
 import ./workspace { Refusal, Workspace }
 
@@ -19,7 +19,7 @@ spec fn has_text(id: Id, language: Language, number: Number, text: Str) -> Bool 
 }
 
 // Adds a revision, unless the latest one has this very text. So it's safe to repeat after a crash.
-pub fn save(space: Workspace, id: Id, language: Language, text: Wording) -> Saved {
+pub fn save(space: Workspace, id: Id, language: Language, text: Wording, pairs: [Pair]) -> Saved {
   // `save_new` fails if the name is taken, so no revision is ever replaced or removed.
   claim never uses files except [
     files.read,
@@ -40,18 +40,27 @@ pub fn save(space: Workspace, id: Id, language: Language, text: Wording) -> Save
     }
   }
 
+  // No approved revision outranks it, and a new one never takes the number of one whose file is
+  // gone. Otherwise its pair could count as older than the wording that it replaces.
+  claim if succeeds {
+    every approved in pairs {
+      approved.side(language).number < result.number
+        or (approved.side(language).number == result.number and not result.is_new)
+    }
+  }
+
   space.folder.make_folders(folder_of(id))
-  var number: Number = 1
-  if latest_number(space, id, language) is some(latest) {
-    path = path_of(id, language, latest)
-    if space.folder.read(path) == text.source.bytes {
+  var highest = pair.highest_number(pairs, language)
+  if latest_number(space, id, language) is some(latest) and latest >= highest {
+    if space.folder.read(path_of(id, language, latest)) == text.source.bytes {
       space.folder.sync(folder_of(id))  // The run that saved it may have died before its sync.
       return Saved { number: latest, is_new: false }
     }
 
-    number = latest.checked_add(1) else fail space.folder.error(path, :too_large)
+    highest = latest
   }
 
+  number = highest.checked_add(1) else fail space.folder.error(folder_of(id), :too_large)
   space.folder.save_new(path_of(id, language, number), text.source, mode: read_only)
   Saved { number, is_new: true }
 }

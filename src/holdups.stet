@@ -142,10 +142,16 @@ fn Routes.waiting_for(self, job: Int) -> List<Int> {
   blocked.keys().filter(route => route < @counts.size)
 }
 
-// Returns the draft unless the newest pair has it. It compares the wording and not the revision's
-// number, so that an edit in place is noticed.
+// Such a draft is only the latest because the file of a later one is gone.
+fn is_superseded(number: Number, language: Language, newest: read Pair?) -> Bool {
+  newest is some(paired) and number < paired.side(language).number
+}
+
+// Returns the draft unless the newest pair has it or a later one. It compares the wording too, so
+// that an edit in place is noticed.
 fn ahead(draft: Draft, language: Language, newest: read Pair?) -> read Revision? {
   :written(revision) = draft else return none
+  if is_superseded(revision.number, language, newest) { return none }
   if newest is some(paired) and paired.side(language).wording.source == revision.wording.source {
     return none
   }
@@ -157,8 +163,9 @@ fn ahead(draft: Draft, language: Language, newest: read Pair?) -> read Revision?
 spec fn is_settled(draft: Draft, paired: Revision?) -> Bool {
   match draft {
     :absent => true
-    :malformed(_) => false
-    :written(revision) => paired is some(side) and side.wording.source == revision.wording.source
+    :malformed(number) => paired is some(side) and number < side.number
+    :written(revision) => paired is some(side)
+      and (revision.number < side.number or side.wording.source == revision.wording.source)
   }
 }
 
@@ -177,12 +184,18 @@ fn next_step(latest: Latest, newest: read Pair?) -> Need? {
     english_number + french_number >= paired.english.number + paired.french.number
   }
 
-  // There's a step exactly if a latest draft isn't in the newest pair.
+  // There's a step exactly if a latest draft is neither in the newest pair nor older than it.
   claim (result is none)
     == (is_settled(latest.english, newest?.english) and is_settled(latest.french, newest?.french))
 
-  if latest.french is :malformed(number) { return :repair(:fr, number) }
-  if latest.english is :malformed(number) { return :repair(:en, number) }
+  if latest.french is :malformed(number) and not is_superseded(number, :fr, newest) {
+    return :repair(:fr, number)
+  }
+
+  if latest.english is :malformed(number) and not is_superseded(number, :en, newest) {
+    return :repair(:en, number)
+  }
+
   match (ahead(latest.english, :en, newest), ahead(latest.french, :fr, newest)) {
     (none, none) => none
     (some(english), none) => :translate(:en, english.number)

@@ -62,6 +62,13 @@ claim before io.Folder.save(_, path, _, _, _) {
   path.starts_with("editions/staging/") or path.starts_with("approvals/")
 }
 
+// A revision is numbered with its own entry's approvals in view.
+claim before drafts.save(_, id, _, _, pairs) {
+  any approvals.load_if_any(_, entry) returned recorded {
+    entry == id and identical(recorded, pairs)
+  }
+}
+
 // A pair is only recorded at an editor's word, and holds the two revisions that they named.
 claim before approvals.add(_, id, approved) {
   any cli.read<Options>(_, _, _, _, _) returned options {
@@ -97,7 +104,8 @@ fn parse_id(text: Str) -> Id {
 
 fn save(path: Path, id: Id, language: Language, file: cli.FileOrDash) -> Text {
   text = drafts.parse(file.text(), io.reader_or_stdin(file.path()).read_all())
-  saved = drafts.save(workspace.open_to_edit(path), id, language, text)
+  space = workspace.open_to_edit(path)
+  saved = drafts.save(space, id, language, text, approvals.load_if_any(space, id))
   "{if saved.is_new { "Saved" } else { "Already saved" }} {id} as {language.name} {saved.number}.\n"
 }
 

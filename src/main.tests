@@ -115,6 +115,7 @@ test "a damaged record of approvals isn't overwritten" with scenarios {
     write_file("guide/approvals/section-fees.json", "damaged")
     expect refusal("approve fees --en 1 --fr 1")
       == "guide/approvals/section-fees.json is damaged or was edited, so restore it"
+    expect refusal("save fees en -", "Late fees") == refusal("approve fees --en 1 --fr 1")
     expect read_file("guide/approvals/section-fees.json") == "damaged"
   })
 }

@@ -84,3 +84,12 @@ pub fn find_newest(pairs: [Pair], is_wanted: pure fn(Pair) -> Bool) -> Size? {
 }
 
 pub fn newest(pairs: [Pair]) -> read Pair? { pairs[try find_newest(pairs, _ => true)] }
+
+// Returns 0 if there are no pairs.
+pub fn highest_number(pairs: [Pair], language: Language) -> Int {
+  claim result >= 0 and every approved in pairs { approved.side(language).number <= result }
+
+  var highest = 0
+  for approved in pairs { highest = max(highest, approved.side(language).number) }
+  highest
+}
