@@ -630,3 +630,33 @@ test "whichever drafts are lost, readers get the wording that was last saved and
     }
   })
 }
+
+// Writes a file as a text editor or cp would, with its name durable but not yet its contents.
+fn write_unsynced(path: Str, text: Str) {
+  main_host().run_function(() => {
+    folder = io.Folder.open_to_edit("guide")
+    folder.remove(path)
+    folder.open_to_write(path).add(text)
+  })
+}
+
+test "a power cut can't take away an edit in place that's reported as saved" with scenarios {
+  with_workspace(() => {
+    _ = both("save fees en -", "Fees\n$20")
+    write_unsynced("drafts/section-fees/en-1.txt", "Fees\n$25")
+    expect both("save fees en -", "Fees\n$25") == "Already saved fees as en 1.\n"
+    power_loss()
+    expect read_file("guide/drafts/section-fees/en-1.txt") == "Fees\n$25"
+  })
+}
+
+test "a power cut can't take away a restored approval whose pair is live" with scenarios {
+  with_workspace(() => {
+    approve_both("fees", 1, "Fees", "Droits")
+    path = "approvals/section-fees.json"
+    write_unsynced(path, read_file("guide/{path}") else panic("it was just approved"))
+    _ = both("publish")
+    power_loss()
+    expect both("publish").starts_with("Edition 1 is still current")
+  })
+}
