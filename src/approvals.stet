@@ -80,8 +80,10 @@ pub fn load_all(space: Workspace) -> Approved {
 
 // An `add` that was killed may have left an approval that a power cut could still take away.
 pub fn make_durable(space: Workspace) {
-  claim never uses files except [io.Folder.sync]
-  claim if succeeds { io.Folder.sync(path: workspace.approvals) returned _ }
+  claim never uses files except [io.Folder.sync, io.Folder.sync_tree]
+
+  // This covers each file's contents as well as its name, whoever wrote it.
+  claim if succeeds { io.Folder.sync_tree(path: workspace.approvals) returned _ }
 
   space.folder.sync(workspace.approvals)
 }

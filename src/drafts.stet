@@ -28,7 +28,7 @@ pub fn save(space: Workspace, id: Id, language: Language, text: Wording, pairs: 
     io.Folder.save_new,
   ]
 
-  // The revision that it names has this text, and is durable.
+  // The revision that it names has this text, and both its contents and its name are durable.
   claim if succeeds {
     if result.is_new {
       any io.Folder.save_new(_, path, saved, _, durable) returned _ {
@@ -36,6 +36,7 @@ pub fn save(space: Workspace, id: Id, language: Language, text: Wording, pairs: 
       }
     } else {
       has_text(id, language, result.number, text.source)
+        and io.Folder.sync(path: path_of(id, language, result.number)) returned _
         and io.Folder.sync(path: folder_of(id)) returned _
     }
   }
