@@ -78,14 +78,14 @@ pub fn load_all(space: Workspace) -> Approved {
   approved
 }
 
-// An `add` that was killed may have left an approval that a power cut could still take away.
+// A power cut could still take away what a killed `add` left, or a file that was restored by hand.
 pub fn make_durable(space: Workspace) {
-  claim never uses files except [io.Folder.sync, io.Folder.sync_tree]
+  claim never uses files except [io.Folder.sync_tree]
 
   // This covers each file's contents as well as its name, whoever wrote it.
   claim if succeeds { io.Folder.sync_tree(path: workspace.approvals) returned _ }
 
-  space.folder.sync(workspace.approvals)
+  space.folder.sync_tree(workspace.approvals)
 }
 
 // Returns the entry's pairs, in the order of their approval.

@@ -53,7 +53,9 @@ pub fn save(space: Workspace, id: Id, language: Language, text: Wording, pairs: 
   space.folder.make_folders(folder_of(id))
   var highest = pair.highest_number(pairs, language)
   if latest_number(space, id, language) is some(latest) and latest >= highest {
-    if space.folder.read(path_of(id, language, latest)) == text.source.bytes {
+    path = path_of(id, language, latest)
+    if space.folder.read(path) == text.source.bytes {
+      space.folder.sync(path)           // It may have been edited in place.
       space.folder.sync(folder_of(id))  // The run that saved it may have died before its sync.
       return Saved { number: latest, is_new: false }
     }
