@@ -660,3 +660,30 @@ test "a power cut can't take away a restored approval whose pair is live" with s
     expect both("publish").starts_with("Edition 1 is still current")
   })
 }
+
+test "a link among the drafts doesn't stop the list" with scenarios {
+  with_workspace(() => {
+    approve_both("fees", 1, "Fees", "Droits")
+    _ = both("save appeals en -", "Appeals")
+    main_host().run_function(() => {
+      folder = io.Folder.open_to_edit("guide")
+      file_details.make_symlink_below(folder, "drafts/section-charges", "section-fees")
+    })
+
+    expect both(each("status", "publish")).ends_with("appeals  translate en 1 into French\n")
+  })
+}
+
+test "a live edition that was moved, with a link left behind, is replaced" with scenarios {
+  with_workspace(() => {
+    approve_both("fees", 1, "Fees", "Droits")
+    _ = both("publish")
+    main_host().run_function(() => {
+      folder = io.Folder.open_to_edit("guide")
+      folder.rename("editions/1", "archive")
+      file_details.make_symlink_below(folder, "editions/1", "../archive")
+    })
+
+    expect both("publish").starts_with("Edition 2 is now live")
+  })
+}
