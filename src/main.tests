@@ -687,3 +687,55 @@ test "a live edition that was moved, with a link left behind, is replaced" with 
     expect both("publish").starts_with("Edition 2 is now live")
   })
 }
+
+type Stray = file | folder | link_to_folder | broken_link | pipe
+
+fn plant(stray: Stray, path: Str) {
+  main_host().run_function(() => {
+    folder = io.Folder.open_to_edit("guide")
+    folder.remove_tree(path)
+    match stray {
+      :file => folder.save(path, "Stray")
+      :folder => folder.make_folders(path)
+      :link_to_folder => file_details.make_symlink_below(folder, path, ".")
+      :broken_link => file_details.make_symlink_below(folder, path, "nowhere")
+      :pipe => {
+        file_details.make_pipe("guide/pipe", 0o644)
+        folder.rename("pipe", path)
+      }
+    }
+  })
+}
+
+test "whatever stands in a draft's or an edition's place, editors can list, publish and save"
+    with scenarios {
+  set_time_limit(120s)
+  with_workspace(() => {
+    approve_both("fees", 1, "Fees", "Droits")
+    _ = both("save appeals en -", "Appeals")
+    _ = both("publish")
+    before = live_files()
+    place = each(
+      "drafts/section-other",
+      "drafts/section-fees/en-1.txt",
+      "drafts/section-fees/en-2.txt",
+      "editions/1",
+      "editions/1/fr",
+      "editions/1/fr/index.html",
+      "editions/2",
+      "editions/staging",
+    )
+    plant(each(Stray.all), place)
+
+    for command in ["status", "publish"] {
+      listed = both(command)
+      expect listed.contains("translate en 1 into French")
+      expect listed.contains(" fees ") == place.starts_with("drafts/section-fees/")
+    }
+
+    expect live_files() == before
+    _ = both("approve fees --en {save_fees(:en, "Charges")} --fr 1")
+    expect not both("publish").contains(" fees ")
+    expect live_files()["en/section-fees.html"].contains("<h1>Charges</h1>")
+  })
+}
