@@ -25,10 +25,12 @@
 - Nobody is asked to write an entry that only an older pair refers to, so the counts don't treat that pair as a way to go out.
 - Entries that refer to each other go live together.
 - A damaged or hand-edited file in approvals/ stops publishing, and saving and approving that entry, and what's live stays. If such a file is deleted, the next publish takes down its entry and those that need it.
-- A publish replaces a live edition whose files were changed, added to or removed.
+- A publish replaces a live edition whose files were changed, added to or removed, or whose folder is no longer a folder.
 - If `live` is anything but a link to an edition, it's left alone, and nothing is published or finished until it's moved away.
 - With nothing ready, a publish still makes an edition, whose two contents pages say that nothing has been published.
 - An entry's words are those of its longest unpublished wording in either language, among its latest drafts and its newest pair. Equal totals are ranked by the number of entries, and then by id.
 - A term's page ends with the other language's term, and each language lists its terms in its own alphabetical order.
 - An id's name starts with a letter or a digit, and has at most 242 bytes, so that it fits in a file's name.
-- Links inside a workspace aren't followed, and files in drafts/ or approvals/ whose names `both` wouldn't use are ignored.
+- Links inside a workspace aren't followed, and files in drafts/ or approvals/ whose names `both` wouldn't use are ignored. So is anything but a folder directly in drafts/, though it stops a save of the entry whose name it has.
+- If a latest revision is anything but a plain file, it's listed as broken, and the next save takes the following number.
+- If the drafts can't be read, as when permission is denied, a publish still switches the editions and says so, and then exits with 1 in place of the list.

@@ -54,7 +54,7 @@ pub fn save(space: Workspace, id: Id, language: Language, text: Wording, pairs: 
   var highest = pair.highest_number(pairs, language)
   if latest_number(space, id, language) is some(latest) and latest >= highest {
     path = path_of(id, language, latest)
-    if space.folder.read(path) == text.source.bytes {
+    if read_if_file(space, path) is some(bytes) and bytes == text.source.bytes {
       space.folder.sync(path)           // It may have been edited in place.
       space.folder.sync(folder_of(id))  // The run that saved it may have died before its sync.
       return Saved { number: latest, is_new: false }
@@ -86,7 +86,7 @@ pub fn load_latest(space: Workspace) -> Map<Id, Latest> {
   var entries = Map<Id, Latest>()
   for name in space.folder.list_names(workspace.drafts) {
     id = Id.from_slug(name) else continue
-    if space.folder.stat(folder_of(id))?.kind == :file { continue }
+    if space.folder.stat(folder_of(id))?.kind != :folder { continue }
     entries[id] = Latest {
       english: latest_draft(space, id, :en),
       french: latest_draft(space, id, :fr),
@@ -98,12 +98,19 @@ pub fn load_latest(space: Workspace) -> Map<Id, Latest> {
 
 fn latest_draft(space: Workspace, id: Id, language: Language) -> Draft {
   number = latest_number(space, id, language) else return :absent
-  bytes = space.folder.read(path_of(id, language, number))
+  bytes = read_if_file(space, path_of(id, language, number)) else return :malformed(number)
   text = wording.parse(bytes.utf8() else return :malformed(number)) catch _ {
     return :malformed(number)
   }
 
   :written(Revision { number, wording: text })
+}
+
+// Returns none if a link, a folder or a pipe has taken the revision's name.
+fn read_if_file(space: Workspace, path: Str) -> List<u8>? {
+  claim if succeeds and result is some(bytes) { io.Folder.read(path: path) returned bytes }
+
+  space.folder.read(path) catch io.Error { reason: :link | :is_folder | :not_file, .. } { none }
 }
 
 pub fn parse(origin: Str, bytes: [u8]) -> Wording {

@@ -222,7 +222,7 @@ fn stage(folder: io.Folder, files: Files) {
 // with.
 fn holds(folder: io.Folder, number: Int, files: Files) -> Bool {
   top = path_of(number)
-  if not folder.exists(top) { return false }
+  if folder.stat(top)?.kind != :folder { return false }
   found = folder.walk(top, _ => true).filter(item => item.stat.kind is not :folder)
   found.size == files.size and found.all(item => {
     text = files.get(item.name) else return false
