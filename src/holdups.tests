@@ -287,3 +287,21 @@ test "the counts are right for each way that an entry can have two pairs and a d
   desk.save("y", :en, each("Y", "Y\n[[x]]"))
   desk.check_counts()
 }
+
+// Each entry refers to the next and to one elsewhere, and every third has an older pair too.
+test "the counts are right when there are many jobs" {
+  set_time_limit(120s)
+  size = each(63, 64, 65, 130)
+  var desk = Desk {}
+  for at in 0..size {
+    if at % 3 == 0 { desk.approve("{at}", "Old\n[[{(at + 2) % size}]]") }
+    desk.save(
+      "{at}",
+      :en,
+      "New\n{"word ".repeat(at)}[[{min(at + 1, size - 1)}]] [[{at * 7 % size}]]",
+    )
+  }
+
+  expect desk.ranked().size == size
+  desk.check_counts()
+}

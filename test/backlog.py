@@ -12,6 +12,18 @@ def web(index):
     return [random.randrange(SECTIONS) for _ in range(10)]
 
 
+def earlier_neighbours(index):
+    return [random.randint(max(index - 100, 0), index) for _ in range(10)]
+
+
+def shared_by_all(index):
+    return [*range(9), random.randrange(SECTIONS)]
+
+
+def chain(index):
+    return [min(index + 1, SECTIONS - 1)]
+
+
 def cpu_seconds():
     used = resource.getrusage(resource.RUSAGE_CHILDREN)
     return used.ru_utime + used.ru_stime
@@ -30,7 +42,7 @@ def time_status(targets_of):
 random.seed(1)
 both("init")
 unlinked = time_status(lambda index: [])
-for shape in [web]:
+for shape in [web, earlier_neighbours, shared_by_all, chain]:
     seconds = time_status(shape)
     print(f"{shape.__name__}: {seconds:.1f} s, against {unlinked:.1f} s with no references")
     assert seconds < 5 * unlinked
