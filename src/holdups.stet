@@ -35,12 +35,20 @@ pub fn held_back(approved: Approved, chosen: Edition) -> List<HeldBack> {
 pub fn rank(drafts: Map<Id, Latest>, approved: Approved, chosen: Edition) -> List<Holdup> {
   pieces = unpublished(drafts, approved, chosen)
   routes = Routes(pieces, approved, chosen)
-  var holdups = List<Holdup>()
-  for at, piece in pieces {
-    need = piece.need else continue
-    waiting = routes.waiting_for(at)
-    words = waiting.sum(other => pieces[other].words)
-    holdups.push(Holdup { id: piece.id, need, words, entries: waiting.size })
+  var jobs = List<Job>(), holdups = List<Holdup>()
+  for at, piece in pieces { jobs.push(Job { piece: at, need: piece.need else continue }) }
+  for batch in jobs.chunks(jobs_per_mask) {
+    masks = routes.blockers(batch)
+    for bit, job in batch {
+      var words = 0, entries = 0
+      for at, mask in masks {
+        if ((mask >> bit) & 1) == 0 { continue }
+        words += pieces[at].words
+        entries += 1
+      }
+
+      holdups.push(Holdup { id: pieces[job.piece].id, need: job.need, words, entries })
+    }
   }
 
   holdups.sorted_by(holdup => (-holdup.words, -holdup.entries, holdup.id.sort_key()))
@@ -48,6 +56,9 @@ pub fn rank(drafts: Map<Id, Latest>, approved: Approved, chosen: Edition) -> Lis
 
 // An entry whose latest wording isn't live. With no need, that wording is a held pair.
 type Piece { id: Id, need: Need? = none, words: Int = 0, references: Set<Id> = Set() }
+
+// A step to be taken, with its piece's position.
+type Job { piece: Int, need: Need }
 
 fn unpublished(drafts: Map<Id, Latest>, approved: Approved, chosen: Edition) -> List<Piece> {
   var pieces = Map<Id, Piece>(), mentioned = Set<Id>()
@@ -82,7 +93,7 @@ fn unpublished(drafts: Map<Id, Latest>, approved: Approved, chosen: Edition) -> 
 // stands in. Route n is piece n's latest wording, and the stand-ins come after all of those.
 type Routes {
   owners: List<Int>,            // for each route, its piece
-  counts: List<Int>,            // for each piece, how many routes it has
+  by_piece: List<List<Int>>,    // for each piece, its routes
   dependents: List<List<Int>>,  // for each piece that isn't live, the routes that refer to it
 }
 
@@ -92,7 +103,7 @@ fn Routes.new(pieces: [Piece], approved: Approved, chosen: Edition) -> Routes {
 
   var routes = Routes {
     owners: [],
-    counts: List.filled(pieces.size, 0),
+    by_piece: List.filled(pieces.size, List<Int>()),
     dependents: List.filled(pieces.size, List<Int>()),
   }
 
@@ -122,24 +133,39 @@ fn Routes.add(
     if not chosen.pairs.has(target) { @dependents[positions[target]].push(@owners.size) }
   }
 
+  @by_piece[piece].push(@owners.size)
   @owners.push(piece)
-  @counts[piece] += 1
 }
 
-// Returns the pieces whose latest wording can't go out without this one's job. What refers to an
-// entry is only blocked once every route of that entry is.
-fn Routes.waiting_for(self, job: Int) -> List<Int> {
-  var blocked = Set.of([job]), unvisited: List<Int> = [job], blocked_counts = Map<Int, Int>()
-  while unvisited.pop() is some(route) {
-    piece = @owners[route]
-    blocked_counts.increment(piece)
-    if blocked_counts[piece] < @counts[piece] { continue }
+// Each job may block most of the routes, so many are followed at once, as the bits of a mask.
+const jobs_per_mask = 64
+
+// Returns a mask for each piece, whose bit n is set if its latest wording can't go out without
+// jobs[n]. What refers to an entry is only blocked once every route of that entry is.
+fn Routes.blockers(self, jobs: [Job]) -> List<u64> {
+  require jobs.size <= jobs_per_mask
+
+  var masks = List.filled(@owners.size, u64(0))
+  var changed = Deque<Int>(), is_queued = List.filled(@by_piece.size, false)
+  for bit, job in jobs {
+    masks[job.piece] = u64(1) << bit
+    changed.push_back(job.piece)
+  }
+
+  while changed.pop_front() is some(piece) {
+    is_queued[piece] = false
+    var shared = u64.max_value()
+    for route in @by_piece[piece] { shared &= masks[route] }
     for dependent in @dependents[piece] {
-      if blocked.add(dependent) { unvisited.push(dependent) }
+      if (shared & ~masks[dependent]) == 0 { continue }
+      masks[dependent] |= shared
+      owner = @owners[dependent]
+      if not replace(edit is_queued[owner], true) { changed.push_back(owner) }
     }
   }
 
-  blocked.keys().filter(route => route < @counts.size)
+  masks.truncate(@by_piece.size)
+  masks
 }
 
 // Such a draft is only the latest because the file of a later one is gone.
