@@ -15,6 +15,10 @@ test "a wording has a title, paragraphs, items and references" {
   expect wording.references == Set.of([id("appeals"), id("term:child")])
 }
 
+test "an item's text may start on the line below its dash" {
+  expect parse("Fees\n- one\n- \n  two").blocks == parse("Fees\n- one\n- two").blocks
+}
+
 test "a file from Windows reads the same" {
   wording = parse("\u{feff}Droits\r\n\r\nVoir\r\n[[appeals]].\r\n")
   expect wording.title == "Droits"
