@@ -47,6 +47,24 @@ test "French punctuation isn't counted as words" {
   expect parse("Droits\n\n- «\u{a0}à payer\u{a0}» : 25 $").word_count() == 4
 }
 
+table Gap  | text: Str {
+  space    | " "
+  trailing | " \t\n"
+  wrap     | " \n"
+  indent   | " \n  "
+  windows  | " \r\n\t"
+}
+
+test "it makes no difference which of its spaces a text is wrapped at" (gaps: [Gap; 9]) {
+  plain = "Fees\n- one\n- see [[a|late fees]] now\n\nPay by [[b]]\n- the end"
+  var wrapped = ""
+  for at, part in plain.split(' ').list() {
+    wrapped.add(if at == 0 { part } else { gaps[at - 1].text + part })
+  }
+
+  expect parse(wrapped).blocks == parse(plain).blocks
+}
+
 table Piece | text: Str {
   open      | "[["
   close     | "]]"
