@@ -72,11 +72,15 @@ fn paragraphs_of(lines: [Str]) -> List<Paragraph> {
   var paragraphs = List<Paragraph>(), is_open = false
   for index in 1..lines.size {
     line = unicode.trim(lines[index])
-    if line.strip_prefix("- ") is some(item) {
-      paragraphs.push(Paragraph { line_number: index + 1, is_item: true, text: item.trim() })
+
+    // If the item's text starts on the next line, trimming took the space after its dash.
+    if line.starts_with("- ") or (line == "-" and lines[index].contains("- ")) {
+      text = line.trim_prefix("-").trim()
+      paragraphs.push(Paragraph { line_number: index + 1, is_item: true, text })
     } else if not line.is_empty() {
       if is_open {
-        paragraphs[paragraphs.size - 1].text.add(" {line}")
+        edit text = paragraphs[paragraphs.size - 1].text
+        text.add(if text.is_empty() { line } else { " {line}" })
       } else {
         paragraphs.push(Paragraph { line_number: index + 1, is_item: false, text: line })
       }
