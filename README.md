@@ -73,7 +73,7 @@ An edition is written to editions/staging, synced, and only then given its numbe
 The proofs follow a wording from `approve` to the files that are staged. They take for granted that the disk gives back what was saved, and that a rename or a sync does what it says. They say nothing of a command that panics or runs out of memory, except that it too keeps to the rules on what's written and in what order.
 
 **Saving and approving**
-- No command replaces or removes a draft. A save that succeeds has synced that very text, under the number that it returns.
+- No command replaces or removes a draft. A save that succeeds has synced that very text, under the number that it returns, for the entry and the language that the command line named.
 - A new revision is numbered above every approved one in its language, even if their files are gone.
 - A pair is only recorded by `approve`, and holds the English and French revisions that the command line named, as they were read then.
 - A new approval keeps all of the entry's earlier ones, in order, and adds nothing else. If the saved file is accepted, it reads back as the same numbers and text. That it's accepted is only tested.
@@ -94,6 +94,7 @@ The proofs follow a wording from `approve` to the files that are staged. They ta
 - A publish stages all of those files and no others. It goes no further if a write failed.
 - It then syncs them, makes the link `next`, renames the staging to an unused number, and renames `next` over `live`. Each step is durable before the following one.
 - No command removes `live` or moves it away. It's only ever replaced, by that one rename. Nothing is removed but `next` and the staging.
+- Only `publish` stages an edition, only it and `recover` flip the link, and `status` changes nothing. Opening the workspace to change it takes its lock exclusively. That the lock is held to the end is only tested.
 - Every publish recovers first. Recovery flips the link if `next` leads to an edition that exists, and otherwise removes `next` and then the staging. It never discards a staging that got its number.
 - That these steps are enough, whenever a crash comes, is only tested. So is the comparison by which a publish finds that the live edition is already current.
 

@@ -62,7 +62,14 @@ claim before io.Folder.save(_, path, _, _, _) {
   path.starts_with("editions/staging/") or path.starts_with("approvals/")
 }
 
-// A revision is numbered with its own entry's approvals in view.
+// A revision is only saved for the entry and the language that the editor named.
+claim before drafts.save(_, id, language, _, _) {
+  any cli.read<Options>(_, _, _, _, _) returned options {
+    options.command is :save(name, draft) and Id.parse(name) == id and draft.language == language
+  }
+}
+
+// It's numbered with that entry's approvals in view.
 claim before drafts.save(_, id, _, _, pairs) {
   any approvals.load_if_any(_, entry) returned recorded {
     entry == id and identical(recorded, pairs)
@@ -158,6 +165,18 @@ fn status(space: Workspace) -> Text {
 }
 
 fn run(options: Options, edit output: Text) {
+  // Readers only get new editions when someone asks for them.
+  claim if options.command is not :publish { live.publish never called }
+  claim if options.command is not :publish | :recover { live.recover never called }
+
+  // `status` changes nothing.
+  claim if options.command is :status {
+    workspace.create never called
+      and drafts.save never called
+      and approvals.add never called
+      and io.Folder.open_to_edit never called
+  }
+
   path = options.folder.path()
   match options.command {
     :init => workspace.create(path)

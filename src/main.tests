@@ -289,6 +289,7 @@ test "a whole staging is finished, and any other is discarded" with scenarios {
     after = live_files()
     step = each(1, 2, 3)
     rewind_to_step(step)
+    _ = both("status")  // This has to leave all of it for `recover`.
     if step == 3 {
       expect both("recover").starts_with("Finished an interrupted publish of edition 2.\n")
       expect live_files() == after

@@ -33,6 +33,9 @@ pub fn create(path: Path) {
 }
 
 pub fn open_to_edit(path: Path) -> Workspace {
+  // The lock is its alone, and not one that others may share.
+  claim if succeeds { io.Folder.lock(shared: false) returned _ }
+
   folder = checked(io.Folder.open_to_edit(path))
   Workspace { lock: folder.lock(), folder }
 }
