@@ -96,7 +96,8 @@ The proofs follow a wording from `approve` to the files that are staged. They ta
 - No command removes `live` or moves it away. It's only ever replaced, by that one rename. Nothing is removed but `next` and the staging.
 - Only `publish` stages an edition, only it and `recover` flip the link, and `status` changes nothing. Opening the workspace to change it takes its lock exclusively. That the lock is held to the end is only tested.
 - Every publish recovers first. Recovery flips the link if `next` leads to an edition that exists, and otherwise removes `next` and then the staging. It never discards a staging that got its number.
-- That these steps are enough, whenever a crash comes, is only tested. So is the comparison by which a publish finds that the live edition is already current.
+- A publish only finds the live edition current if it has read each of those files there, byte for byte. That it notices an extra file is only tested.
+- That these steps are enough, whenever a crash comes, is only tested.
 
 **The list**
 - The step chosen for an entry is only "approve" if its two latest drafts refer to the same entries, and its newest pair wouldn't outrank them. A step is chosen exactly if one of those drafts is neither in that pair nor older than it.

@@ -218,16 +218,32 @@ fn stage(folder: io.Folder, files: Files) {
   folder.sync_tree(staging)
 }
 
+spec fn was_read(number: Int, name: Str, text: Str) -> Bool {
+  any io.Folder.read(_, path, _) returned found {
+    path == "{path_of(number)}/{name}" and found == text.bytes
+  }
+}
+
 // Compares the files themselves, so that publishing also repairs a live page that was tampered
 // with.
 fn holds(folder: io.Folder, number: Int, files: Files) -> Bool {
+  // An edition never passes for current while it lacks a page, or has other wording on one.
+  claim if succeeds and result {
+    every name, text in files { was_read(number, name, text) }
+  }
+
   top = path_of(number)
   if folder.stat(top)?.kind != :folder { return false }
   found = folder.walk(top, _ => true).filter(item => item.stat.kind is not :folder)
-  found.size == files.size and found.all(item => {
-    text = files.get(item.name) else return false
-    item.stat.kind is :file and folder.read("{top}/{item.name}") == text.bytes
-  })
+  if found.size != files.size { return false }
+  if not found.all(item => item.stat.kind is :file and files.has(item.name)) { return false }
+  for path, text in files {
+    invariant every name, done in files { _rest.has(name) or was_read(number, name, done) }
+
+    if folder.read("{top}/{path}") != text.bytes { return false }
+  }
+
+  true
 }
 
 fn unused_number(folder: io.Folder, current: Int?) -> Int {
