@@ -1,6 +1,8 @@
 # Notes
 
 ## Open questions about the spec
+- **Should a publish refuse when a live pair's approval has vanished?** It doesn't. If an entry's file in approvals/ is deleted, or restored from an older backup, the next publish takes the entry down with all that needs it, or puts older wording back, and gives no warning. Refusing would be safer, but that's also the only way to retire a section today, so it would need a command for that.
+- **Should `approve` accept a revision that was edited in place?** It does, and records the file as it stands then. So an edit made between a reviewer's reading and their `approve` is published unseen. Drafts are read-only, which only discourages that. The other reading is to refuse, so that every change needs a new number.
 - **What do readers see while a section's newest pair is held back?** Its newest older pair whose references are all ready. A section with no such pair is left out. The other reading is to drop the section, but then one approval could take down guidance that's live, and all that refers to it.
 - **Which translation holds up an entry that has two ways to go out?** Say that `b` refers to `a`, whose older pair waits for `x` and whose newer pair waits for `y`. Either translation would publish `b`, so it's counted under neither, since the list counts what *can't* go out without a step. `y` gets `a`'s newer wording, and `x` gets only itself. The other reading is to count `b` under both, which would rank them higher.
 - **Where is a term defined?** In an entry of its own, which is saved, approved and held back just as a section is. So a term can't be defined twice, or vanish when some section is revised.
@@ -24,7 +26,8 @@
 - If an entry's two latest drafts refer to different entries, the list says how they differ, and asks for a revision and not an approval. It counts them as needing all that either one refers to.
 - Nobody is asked to write an entry that only an older pair refers to, so the counts don't treat that pair as a way to go out.
 - Entries that refer to each other go live together.
-- A damaged or hand-edited file in approvals/ stops publishing, and saving and approving that entry, and what's live stays. If such a file is deleted, the next publish takes down its entry and those that need it.
+- If a file in approvals/ is damaged, or a pair in it no longer matches its checksum, nothing is published, that entry can't be saved or approved, and what's live stays.
+- Each pair has its own checksum, so removing or reordering whole pairs isn't noticed, and neither is deleting the file or restoring an older copy. The next publish goes by the pairs that are left.
 - A publish replaces a live edition whose files were changed, added to or removed, or whose folder is no longer a folder.
 - If `live` is anything but a link to an edition, it's left alone, and nothing is published or finished until it's moved away.
 - With nothing ready, a publish still makes an edition, whose two contents pages say that nothing has been published.

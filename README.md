@@ -103,6 +103,6 @@ The proofs follow a wording from `approve` to the files that are staged. They ta
 - The step chosen for an entry is only "approve" if its two latest drafts refer to the same entries, and its newest pair wouldn't outrank them. A step is chosen exactly if one of those drafts is neither in that pair nor older than it.
 - Finding those drafts and that pair, and listing the steps with their counts, are only tested. One test does each step just as it's listed. Others check a step's counts by doing all the other steps, and seeing what still isn't published.
 
-**Checked at run time:** each stored approval's checksum, and that its two sides still parse and match.
+**Checked at run time:** each stored approval's checksum, and that its two sides still parse and match. That catches accidents, and not forgery. Nothing checks that an approval hasn't been removed.
 
-**Also only tested:** the names and numbers of draft files, the order of the contents, and that commands take turns. Saving, approving and publishing are tested on a simulated disk, with kills, power cuts, disk failures and other commands at the same time, and generated runs of commands are compared with a plain model. The built program is tested by killing it while a reader checks the live pages, and on 5,000 sections of 300 words, which it publishes in about a second.
+**Also only tested:** the names and numbers of draft files, the order of the contents, and that commands take turns. Saving, approving and publishing are tested on a simulated disk, with kills, power cuts, disk failures and other commands at the same time, and generated runs of commands are compared with a plain model. The built program is tested by killing it while a reader checks the live pages, and on 5,000 sections of 300 words, which it publishes in about a second. It's also timed on listing as many that all wait for translations, with several patterns of references.
