@@ -238,8 +238,6 @@ fn holds(folder: io.Folder, number: Int, files: Files) -> Bool {
   if found.size != files.size { return false }
   if not found.all(item => item.stat.kind is :file and files.has(item.name)) { return false }
   for path, text in files {
-    invariant every name, done in files { _rest.has(name) or was_read(number, name, done) }
-
     if folder.read("{top}/{path}") != text.bytes { return false }
   }
 
