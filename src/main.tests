@@ -740,3 +740,39 @@ test "whatever stands in a draft's or an edition's place, editors can list, publ
     expect live_files()["en/section-fees.html"].contains("<h1>Charges</h1>")
   })
 }
+
+const fees_approvals = "guide/approvals/section-fees.json"
+
+// Leaves fees live as en 2 = fr 2, with apply referring to it. Returns a backup of its approvals
+// that has only en 1 = fr 1.
+fn publish_raised_fee() -> Text {
+  approve_both("fees", 1, "Fees\n\nThe fee is $5.\n", "Droits\n\nLes droits sont de 5 $.\n")
+  backup = read_file(fees_approvals) else panic("it was just approved")
+  approve_both("fees", 2, "Fees\n\nThe fee is $9.\n", "Droits\n\nLes droits sont de 9 $.\n")
+  approve_both("apply", 1, "Apply\n\nSee [[fees]].\n", "Demande\n\nVoir [[fees]].\n")
+  expect both("publish") == """
+    Edition 1 is now live, with 2 sections and 0 terms in both languages.
+
+    No translations are outstanding.
+
+    """
+  backup
+}
+
+test "a lost approval stops the publish until the pair is approved again" with scenarios {
+  with_workspace(() => {
+    backup = publish_raised_fee()
+    before = live_files()
+    if each(false, true) { write_file(fees_approvals, backup) } else { remove_file(fees_approvals) }
+    expect refusal("publish").contains("fees (en 2 = fr 2)")
+    expect live_files() == before and names_in("guide/editions") == "1"
+
+    expect both("approve fees --en 2 --fr 2") == "Approved fees as en 2 = fr 2.\n"
+    expect both("publish") == """
+      Edition 1 is still current, with 2 sections and 0 terms in both languages.
+
+      No translations are outstanding.
+
+      """
+  })
+}
