@@ -406,16 +406,28 @@ type Action =
   | edit_in_place(Place, Language, Small, target: Place?)
   | approve(Place, english: Small, french: Small)
   | revise_and_approve(Place, target: Place?)
+  | lose_approvals(count: Small)
   | publish
 
 type Actions = List<Action> where it.size <= 12
 
 // Each text has a title that no other has, and at most one reference.
 data ModelText { title: Text, target: Place? }
-data ModelPair { entry: Place, recency: Int, english: ModelText, french: ModelText }
+
+data ModelPair {
+  entry: Place,
+  numbers: (Int, Int),
+  english: ModelText,
+  french: ModelText,
+  backup: Text?,  // the entry's file of approvals, as it was before this one
+}
 
 // What the editors did, kept in plain lists.
-type Model { texts: Map<(Place, Language), List<ModelText>> = Map(), pairs: List<ModelPair> = [] }
+type Model {
+  texts: Map<(Place, Language), List<ModelText>> = Map(),
+  pairs: List<ModelPair> = [],
+  live: List<ModelPair> = [],
+}
 
 fn ModelText.source(self) -> Text {
   if @target is some(target) { "{@title}\n[[{target}]]" } else { @title }
@@ -434,11 +446,33 @@ fn Model.approve(edit self, entry: Place, english_number: Int, french_number: In
   if @texts.get((entry, :en))?.get(english_number - 1) is some(english)
       and @texts.get((entry, :fr))?.get(french_number - 1) is some(french)
       and english.target == french.target {
+    backup = read_file("guide/approvals/section-{entry}.json")
     _ = both(command)
-    @pairs.push(ModelPair { entry, recency: english_number + french_number, english, french })
+    @pairs.push(ModelPair {
+      entry,
+      numbers: (english_number, french_number),
+      english,
+      french,
+      backup,
+    })
   } else {
     _ = refusal(command)
   }
+}
+
+fn Model.lose_last_approval(edit self) {
+  gone = @pairs.pop() else return
+  path = "guide/approvals/section-{gone.entry}.json"
+  if gone.backup is some(text) { write_file(path, text) } else { remove_file(path) }
+}
+
+// Lists the live pairs that have lost their approval, as the program should name them.
+fn Model.lost(self) -> List<Text> {
+  @live
+    .filter(
+      shown => not @pairs.any(kept => kept.entry == shown.entry and kept.numbers == shown.numbers)
+    )
+    .map(shown => "{shown.entry} (en {shown.numbers.0} = fr {shown.numbers.1})")
 }
 
 // Each round strikes out the entries that refer to a missing one. By the fourth, none is left.
@@ -449,8 +483,8 @@ fn Model.edition(self) -> Map<Place, ModelPair> {
       approved => approved.english.target is none
         or chosen.keys().any(entry => entry == approved.english.target)
     )
-    chosen =
-      Map.of(usable.sorted_by(approved => approved.recency), approved => (approved.entry, approved))
+    oldest_first = usable.sorted_by(approved => approved.numbers.0 + approved.numbers.1)
+    chosen = Map.of(oldest_first, approved => (approved.entry, approved))
   }
 
   chosen
@@ -503,9 +537,18 @@ test "readers get just what a plain list of approvals says, and only at a publis
           french = model.save(entry, :fr, ModelText { title: "Français {step}", target })
           model.approve(entry, english, french)
         }
+        :lose_approvals(count) => for _ in 0..count { model.lose_last_approval() }
+        :publish if not model.lost().is_empty() => {
+          editions = names_in("guide/editions")
+          message = refusal("publish")
+          expect model.lost().all(named => message.contains(named))
+          expect message.count(" = fr ") == model.lost().size
+          expect names_in("guide/editions") == editions
+        }
         :publish => {
           _ = both("publish")
           model.check_live()
+          model.live = model.edition().values().sorted_by(shown => shown.entry)
           published = live_files()
         }
       }
@@ -774,5 +817,36 @@ test "a lost approval stops the publish until the pair is approved again" with s
       No translations are outstanding.
 
       """
+  })
+}
+
+test "whichever approvals are lost, a publish is refused exactly if the live pair's is one"
+    with scenarios {
+  set_time_limit(120s)
+  with_workspace(() => {
+    for number in 1..=2 { save_both("fees", "Fees {number}", "Droits {number}") }
+    approve_both("term:fees", 1, "fees", "droits")
+
+    // Each pair shares a number with the next, and the first has the same numbers as the term's.
+    pairs = [(1, 1), (2, 1), (2, 2)]
+    live_at = each(0..3)
+    for at, (english, french) in pairs {
+      _ = both("approve fees --en {english} --fr {french}")
+      if at == live_at { _ = both("publish") }
+    }
+
+    before = live_files()
+    is_kept = [each(false, true), each(false, true), each(false, true)]
+    remove_file(fees_approvals)
+    for at, (english, french) in pairs {
+      if is_kept[at] { _ = both("approve fees --en {english} --fr {french}") }
+    }
+
+    if is_kept[live_at] {
+      _ = both("publish")
+    } else {
+      expect refusal("publish").contains("fees (en {pairs[live_at].0} = fr {pairs[live_at].1})")
+      expect live_files() == before and names_in("guide/editions") == "1"
+    }
   })
 }
