@@ -1,7 +1,6 @@
 # Notes
 
 ## Open questions about the spec
-- **Should a publish refuse when a live pair's approval has vanished?** It doesn't. If an entry's file in approvals/ is deleted, or restored from an older backup, the next publish takes the entry down with all that needs it, or puts older wording back, and gives no warning. Refusing would be safer, but that's also the only way to retire a section today, so it would need a command for that.
 - **Should `approve` accept a revision that was edited in place?** It does, and records the file as it stands then. So an edit made between a reviewer's reading and their `approve` is published unseen. Drafts are read-only, which only discourages that. The other reading is to refuse, so that every change needs a new number.
 - **What do readers see while a section's newest pair is held back?** Its newest older pair whose references are all ready. A section with no such pair is left out. The other reading is to drop the section, but then one approval could take down guidance that's live, and all that refers to it.
 - **Which translation holds up an entry that has two ways to go out?** Say that `b` refers to `a`, whose older pair waits for `x` and whose newer pair waits for `y`. Either translation would publish `b`, so it's counted under neither, since the list counts what *can't* go out without a step. `y` gets `a`'s newer wording, and `x` gets only itself. The other reading is to count `b` under both, which would rank them higher.
@@ -18,6 +17,8 @@
 5. Whenever a publish crashes, readers have all of the old editions or all of the new, and the next run finishes or discards what was staged.
 6. No saved revision or approval is lost, even if editors work at once or the power fails.
 7. Each listed step can be done as it's written, and is only blamed for what can't go out without it.
+8. Without `--accept-loss`, nothing is staged while a live pair's approval is lost.
+9. A refused publish leaves readers with just what they had once recovery was done.
 
 ## Other rules that a user would notice
 - Saving the same text as the latest revision adds no revision.
@@ -27,7 +28,8 @@
 - Nobody is asked to write an entry that only an older pair refers to, so the counts don't treat that pair as a way to go out.
 - Entries that refer to each other go live together.
 - If a file in approvals/ is damaged, or a pair in it no longer matches its checksum, nothing is published, that entry can't be saved or approved, and what's live stays.
-- Each pair has its own checksum, so removing or reordering whole pairs isn't noticed, and neither is deleting the file or restoring an older copy. The next publish goes by the pairs that are left.
+- Each pair has its own checksum, so reordering whole pairs in a file isn't noticed.
+- If the live edition's contents.txt is missing or isn't a plain file, or the edition's folder isn't a folder, nothing counts as lost. A line that isn't a pair, spelled as `both` writes one, is passed over. If the file can't be read, as when permission is denied, only `publish --accept-loss` goes on.
 - A publish replaces a live edition whose files were changed, added to or removed, or whose folder is no longer a folder.
 - If `live` is anything but a link to an edition, it's left alone, and nothing is published or finished until it's moved away.
 - With nothing ready, a publish still makes an edition, whose two contents pages say that nothing has been published.

@@ -43,7 +43,8 @@ Now open guide/live/en/index.html or guide/live/fr/index.html. Point a web serve
 | `init` | Makes a workspace in a new or empty folder. |
 | `save ID en\|fr FILE` | Saves the next revision, and prints its number. `-` is standard input. |
 | `approve ID --en N --fr N` | Records two revisions as equivalent. They have to refer to the same sections and terms. |
-| `publish` | Recovers from any crash, switches both editions live if they'd change, and lists what's waiting. |
+| `publish` | Recovers from any crash, switches both editions live if they'd change, and lists what's waiting. It refuses while a live pair has lost its approval. |
+| `publish --accept-loss` | Does the same, but goes by the approvals that are left. |
 | `recover` | Finishes or discards an interrupted publish, and lists what's waiting. |
 | `status` | Says whether a publish is due, and lists what's waiting. It changes nothing. |
 
@@ -67,6 +68,12 @@ live -> editions/2             the one link that's flipped
 ```
 
 An edition is written to editions/staging, synced, and only then given its number. After a crash, one that got its number is finished, and any other is discarded. A program that reads many pages, as a mirror does, should follow `live` once. Old editions are kept for such readers, and you may delete them.
+
+## Lost approvals
+
+The live pairs are those that live/contents.txt lists. One has lost its approval if its entry has no approved pair with those two numbers, as when a file in approvals/ was deleted or restored from an older backup. That holds even if the entry has a newer pair. `publish` then recovers from any crash, but stages nothing, names those pairs and exits with 1. `save` and `approve` work as usual. To go on, restore the file, approve the pair again, or use `publish --accept-loss`, which may put older wording back or take entries down. A damaged file in approvals/ stops that too.
+
+The check has two limits. Pairs are told apart by their numbers alone, so an approval of other wording under the same numbers passes for the live one. And the loss of a pair that isn't live goes unnoticed.
 
 ## What's proved, and what's tested
 
@@ -103,6 +110,6 @@ The proofs follow a wording from `approve` to the files that are staged. They ta
 - The step chosen for an entry is only "approve" if its two latest drafts refer to the same entries, and its newest pair wouldn't outrank them. A step is chosen exactly if one of those drafts is neither in that pair nor older than it.
 - Finding those drafts and that pair, and listing the steps with their counts, are only tested. One test does each step just as it's listed. Others check a step's counts by doing all the other steps, and seeing what still isn't published.
 
-**Checked at run time:** each stored approval's checksum, and that its two sides still parse and match. That catches accidents, and not forgery. Nothing checks that an approval hasn't been removed.
+**Checked at run time:** each stored approval's checksum, and that its two sides still parse and match. That catches accidents, and not forgery.
 
 **Also only tested:** the names and numbers of draft files, the order of the contents, and that commands take turns. Saving, approving and publishing are tested on a simulated disk, with kills, power cuts, disk failures and other commands at the same time, and generated runs of commands are compared with a plain model. The built program is tested by killing it while a reader checks the live pages, and on 5,000 sections of 300 words, which it publishes in about a second. It's also timed on listing as many that all wait for translations, with several patterns of references.

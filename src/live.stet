@@ -10,6 +10,7 @@
 // never changed or removed, since a reader may still be in it.
 import file_details
 import io
+import ./contents { Listing }
 import ./edition { Edition }
 import ./entry { Language }
 import ./pages { Files }
@@ -31,6 +32,18 @@ pub fn state(space: Workspace, chosen: Edition) -> State {
   } else {
     :outdated(number)
   }
+}
+
+// Returns the pairs that readers have. An edition that has lost its list of them has none.
+pub fn listed_pairs(space: Workspace) -> Set<Listing> {
+  folder = space.folder
+  number = linked_edition(folder, live_link) else return Set()
+  path = "{path_of(number)}/{contents.file_name}"
+  if folder.stat(path_of(number))?.kind != :folder or folder.stat(path)?.kind != :file {
+    return Set()
+  }
+
+  contents.decode(folder.read(path))
 }
 
 // Whether a look for the edition's folder gave this answer.

@@ -2,6 +2,7 @@ import cli
 import io
 import system
 import ./approvals
+import ./contents
 import ./drafts
 import ./edition { Approved, Edition }
 import ./entry { Id, Language }
@@ -18,7 +19,7 @@ type Command =
   | init                           // make an empty workspace
   | save(entry: Text, Save)        // save a new revision of a section, or of term:NAME
   | approve(entry: Text, Approve)  // record that two revisions are equivalent
-  | publish                        // switch both languages to the newest pairs that are ready
+  | publish(Publish)               // switch both languages to the newest pairs that are ready
   | recover                        // only finish or discard an interrupted publish
   | status                         // show what is live and what is waiting, and change nothing
 
@@ -32,9 +33,14 @@ data Approve {
   french: Number,   // the French revision
 }
 
+data Publish {
+  accept_loss: Bool,  // go by the approvals that are left, even if a live pair has lost its own
+}
+
 Options is cli.Cli { folder as "WORKSPACE", command as "COMMAND" }
 Save is cli.Cli { language as "LANGUAGE", file as "FILE" }
 Approve is cli.Cli { english as "--en N", french as "--fr N" }
+Publish is cli.Cli { accept_loss as "--accept-loss" }
 
 // Only the last six of these change any file, and each of them has claims of its own.
 claim never uses files except [
@@ -137,13 +143,18 @@ fn backlog(space: Workspace, approved: Approved, chosen: Edition) -> Text {
   report.held_back(holdups.held_back(approved, chosen), chosen) + report.ranking(ranked)
 }
 
-fn publish(path: Path, edit output: Text) {
+fn publish(path: Path, accept_loss: Bool, edit output: Text) {
   claim if succeeds { live.publish returned _ }
 
   space = workspace.open_to_edit(path)
   output.add(report.recovery(live.recover(space)))
   approvals.make_durable(space)
   approved = approvals.load_all(space)
+  if not accept_loss {
+    lost = contents.lost(live.listed_pairs(space), approved)
+    if not lost.is_empty() { fail Refusal { message: report.loss_refusal(lost) } }
+  }
+
   chosen = edition.assemble(approved)
   output.add(report.published(live.publish(space, chosen), chosen))
   output.add(backlog(space, approved, chosen))
@@ -166,8 +177,8 @@ fn status(space: Workspace) -> Text {
 
 fn run(options: Options, edit output: Text) {
   // Readers only get new editions when someone asks for them.
-  claim if options.command is not :publish { live.publish never called }
-  claim if options.command is not :publish | :recover { live.recover never called }
+  claim if options.command is not :publish(_) { live.publish never called }
+  claim if options.command is not :publish(_) | :recover { live.recover never called }
 
   // `status` changes nothing.
   claim if options.command is :status {
@@ -182,7 +193,7 @@ fn run(options: Options, edit output: Text) {
     :init => workspace.create(path)
     :save(name, draft) => output.add(save(path, parse_id(name), draft.language, draft.file))
     :approve(name, numbers) => output.add(approve(path, parse_id(name), numbers))
-    :publish => publish(path, edit output)
+    :publish(flags) => publish(path, flags.accept_loss, edit output)
     :recover => recover(path, edit output)
     :status => output.add(status(workspace.open_to_read(path)))
   }

@@ -200,7 +200,8 @@ test "a damaged approval stops the publish, and takes nothing down" with scenari
     before = live_files()
     path = "guide/approvals/section-fees.json"
     write_file(path, (read_file(path) else panic("it was just approved")).replace("$20", "$25"))
-    expect refusal("publish") == "{path} is damaged or was edited, so restore it"
+    expect refusal(each("publish", "publish --accept-loss"))
+      == "{path} is damaged or was edited, so restore it"
     expect live_files() == before
   })
 }
@@ -407,7 +408,7 @@ type Action =
   | approve(Place, english: Small, french: Small)
   | revise_and_approve(Place, target: Place?)
   | lose_approvals(count: Small)
-  | publish
+  | publish(accept_loss: Bool)
 
 type Actions = List<Action> where it.size <= 12
 
@@ -518,7 +519,7 @@ test "readers get just what a plain list of approvals says, and only at a publis
   set_time_limit(120s)
   with_workspace(() => {
     var model = Model {}, published = live_files()
-    for step, action in actions + [:publish] {
+    for step, action in actions + [:publish(false)] {
       match action {
         :save(entry, language, target) =>
           _ = model.save(entry, language, ModelText { title: "Saved {step}", target })
@@ -538,15 +539,15 @@ test "readers get just what a plain list of approvals says, and only at a publis
           model.approve(entry, english, french)
         }
         :lose_approvals(count) => for _ in 0..count { model.lose_last_approval() }
-        :publish if not model.lost().is_empty() => {
+        :publish(false) if not model.lost().is_empty() => {
           editions = names_in("guide/editions")
           message = refusal("publish")
           expect model.lost().all(named => message.contains(named))
           expect message.count(" = fr ") == model.lost().size
           expect names_in("guide/editions") == editions
         }
-        :publish => {
-          _ = both("publish")
+        :publish(accept_loss) => {
+          _ = both(if accept_loss { "publish --accept-loss" } else { "publish" })
           model.check_live()
           model.live = model.edition().values().sorted_by(shown => shown.entry)
           published = live_files()
@@ -848,5 +849,91 @@ test "whichever approvals are lost, a publish is refused exactly if the live pai
       expect refusal("publish").contains("fees (en {pairs[live_at].0} = fr {pairs[live_at].1})")
       expect live_files() == before and names_in("guide/editions") == "1"
     }
+  })
+}
+
+test "the refusal names every lost pair, and the ways on" with scenarios {
+  with_workspace(() => {
+    _ = publish_raised_fee()
+    remove_file(fees_approvals)
+    remove_file("guide/approvals/section-apply.json")
+    expect refusal("publish")
+      == "these live pairs have lost their approval: apply (en 1 = fr 1), fees (en 2 = fr 2). "
+        + "For each, restore the file in approvals/ or approve the pair again, "
+        + "or else use `publish --accept-loss`"
+  })
+}
+
+test "accepting a loss goes by the approvals that are left" with scenarios {
+  with_workspace(() => {
+    backup = publish_raised_fee()
+    expect both("publish --accept-loss").starts_with("Edition 1 is still current")
+    write_file(fees_approvals, backup)
+    expect both("publish --accept-loss") == """
+      Edition 2 is now live, with 2 sections and 0 terms in both languages.
+
+      Translations holding up the most material:
+      words  entries  id    next step
+          6        1  fees  compare en 2 with fr 2, and approve
+
+      """
+    expect live_files()["en/section-fees.html"].contains("$5")
+    expect both("publish").starts_with("Edition 2 is still current")
+  })
+}
+
+test "a refused publish recovers first, and goes by the edition that's then live" with scenarios {
+  with_workspace(() => {
+    prepare_change(is_first: false)
+    before = live_files()
+    _ = both("publish")
+    after = live_files()
+    step = each(1, 2, 3)
+    rewind_to_step(step)
+    remove_file(fees_approvals)
+
+    outcome = run_command("guide publish")
+    expect outcome.exit_code == 1
+    power_loss()
+    if step == 3 {
+      expect outcome.stdout == "Finished an interrupted publish of edition 2.\n"
+      expect outcome.stderr.contains(": fees (en 2 = fr 2).")
+      expect live_files() == after and names_in("guide/editions") == "1 2"
+    } else {
+      expect outcome.stdout == "Discarded the staging of an interrupted publish.\n"
+      expect outcome.stderr.contains(": fees (en 1 = fr 1).")
+      expect live_files() == before and names_in("guide/editions") == "1"
+    }
+  })
+}
+
+test "no failure lets a publish past a lost approval" with scenarios {
+  set_time_limit(120s)
+  with_workspace(() => {
+    write_file(fees_approvals, publish_raised_fee())
+    before = live_files()
+    expect simulate(() => run_command("guide publish")).exit_code != 0
+    expect live_files() == before and names_in("guide/editions") == "1"
+  })
+}
+
+test "a publish takes turns with the approval that lets it through" with scenarios {
+  with_workspace(() => {
+    write_file(fees_approvals, publish_raised_fee())
+    check_concurrent("guide publish", "guide approve fees --en 2 --fr 2")
+  })
+}
+
+test "nothing counts as lost if the live edition has no list of pairs" with scenarios {
+  with_workspace(() => {
+    write_file(fees_approvals, publish_raised_fee())
+    place = each("editions/1", "editions/1/contents.txt")
+    if each(false, true) {
+      plant(each(Stray.all), place)
+    } else {
+      main_host().run_function(() => io.Folder.open_to_edit("guide").remove_tree(place))
+    }
+
+    expect both("publish").starts_with("Edition 2 is now live")
   })
 }

@@ -1,5 +1,6 @@
 // Turns an edition into two static sites, en/ and fr/, whose pages have the same names.
 import markup
+import ./contents
 import ./edition { Edition }
 import ./entry { Id, Language }
 import ./layout { Address, Line, Link, Page, Run }
@@ -29,7 +30,7 @@ pub fn render(chosen: Edition) -> Files {
 
   ids = chosen.pairs.keys().sorted_by(id => id.sort_key())
   var files = Files()
-  files["contents.txt"] = ids.map(id => "{id} {chosen.pairs[id]}\n").join("")
+  files[contents.file_name] = contents.encode(chosen, ids)
   addresses = addresses_of(ids)
   prove every id: Id { ids.has(id) == chosen.pairs.has(id) }
   for at, address in addresses {

@@ -1,5 +1,6 @@
 // Words what the commands tell the editors.
 import unicode
+import ./contents { Listing }
 import ./edition { Edition }
 import ./holdups { HeldBack, Holdup, Need }
 import ./live { Published, Recovery, State }
@@ -24,6 +25,12 @@ pub fn state(found: State, chosen: Edition) -> Text {
     :outdated(number) =>
       "Edition {number} is out of date. Publishing would show {size_of(chosen)}.\n"
   }
+}
+
+pub fn loss_refusal(lost: [Listing]) -> Text {
+  named = lost.map(listing => "{listing}").join(", ")
+  "these live pairs have lost their approval: {named}. For each, restore the file in approvals/ or "
+    + "approve the pair again, or else use `publish --accept-loss`"
 }
 
 pub fn held_back(held: [HeldBack], chosen: Edition) -> Text {

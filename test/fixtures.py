@@ -20,7 +20,7 @@ def save(name, language, number, text):
 
 
 def approve(name, number, english, french):
-    """Saves the two revisions, and makes them the section's only pair."""
+    """Saves the two revisions, and adds their pair, in place of any that has the same number."""
     save(name, "en", number, english)
     save(name, "fr", number, french)
     checked = f"{name} {number} {number} {len(english.encode())}\n{english}{french}"
@@ -29,5 +29,10 @@ def approve(name, number, english, french):
         "french": {"revision": number, "text": french},
         "checksum": hashlib.sha256(checked.encode()).hexdigest(),
     }
-    with open(f"guide/approvals/section-{name}.json", "w") as file:
-        json.dump({"approvals": [approval]}, file)
+    path = f"guide/approvals/section-{name}.json"
+    earlier = []
+    if os.path.exists(path):
+        with open(path) as file:
+            earlier = [it for it in json.load(file)["approvals"] if it["english"]["revision"] != number]
+    with open(path, "w") as file:
+        json.dump({"approvals": [*earlier, approval]}, file)

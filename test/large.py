@@ -32,3 +32,12 @@ assert timed_publish()[0] == "Edition 2 is now live, with 5,000 sections and 1 t
 assert len(os.listdir("guide/live/en")) == SECTIONS + 2
 assert sorted(os.listdir("guide/live/en")) == sorted(os.listdir("guide/live/fr"))
 assert timed_publish()[0].startswith("Edition 2 is still current")
+
+# However many approvals are lost, the refusal has to name each one.
+for index in range(SECTIONS):
+    os.remove(f"guide/approvals/section-{index}.json")
+refused = subprocess.run(command("publish"), capture_output=True, text=True)
+assert (refused.returncode, refused.stdout) == (1, "")
+assert ", ".join(f"{index} (en 1 = fr 1)" for index in range(SECTIONS)) in refused.stderr
+assert refused.stderr.endswith("`publish --accept-loss`\n")
+assert os.readlink("guide/live") == "editions/2"

@@ -1,0 +1,51 @@
+// Each edition has a file that lists its pairs, with a line such as "fees en 2 = fr 1" for each.
+// It's the only record of what's live that doesn't depend on the approvals.
+import ./edition { Approved, Edition }
+import ./entry { Id }
+import ./pair { Number }
+
+pub const file_name = "contents.txt"
+
+// A pair as that file knows it, which is by its numbers alone.
+pub data Listing { id: Id, english: Number, french: Number }
+
+pub Listing is Shown {
+  fn text(self) -> Text { "{@id} (en {@english} = fr {@french})" }
+}
+
+pub fn encode(chosen: Edition, ids: [Id]) -> Text {
+  lines = ids.map(id => {
+    shown = chosen.pairs[id]
+    Listing { id, english: shown.english.number, french: shown.french.number }.line() + "\n"
+  })
+
+  lines.join("")
+}
+
+// Passes over any line that isn't a pair.
+pub fn decode(saved: [u8]) -> Set<Listing> {
+  Set.of(saved.utf8_lossy().lines().filter_map(line => Listing.parse(line)))
+}
+
+fn Listing.line(self) -> Text { "{@id} en {@english} = fr {@french}" }
+
+fn Listing.parse(line: Str) -> Listing? {
+  [name, _, english, _, _, french] = line.split(' ').list() else return none
+  listing = Listing {
+    id: try Id.parse(name),
+    english: try Number.of(try english.to_int()),
+    french: try Number.of(try french.to_int()),
+  }
+
+  if line == listing.line() { listing } else { none }
+}
+
+// Returns those whose entry has no approved pair with their two numbers, in the same order.
+pub fn lost(listed: Set<Listing>, approved: Approved) -> List<Listing> {
+  listed.keys().filter(listing => {
+    pairs = approved.get(listing.id) else return true
+    not pairs.any(
+      kept => kept.english.number == listing.english and kept.french.number == listing.french
+    )
+  })
+}
