@@ -1,6 +1,7 @@
 # Notes
 
 ## Open questions about the spec
+- **Which pairs does `status` check for a lost approval, while an interrupted publish waits to be finished?** Those of the edition that readers have, like the rest of its report, since it doesn't recover. `recover` and `publish` check the edition that they finish, so they may name other pairs. The other reading is for `status` to look ahead to that edition.
 - **Should `approve` accept a revision that was edited in place?** It does, and records the file as it stands then. So an edit made between a reviewer's reading and their `approve` is published unseen. Drafts are read-only, which only discourages that. The other reading is to refuse, so that every change needs a new number.
 - **What do readers see while a section's newest pair is held back?** Its newest older pair whose references are all ready. A section with no such pair is left out. The other reading is to drop the section, but then one approval could take down guidance that's live, and all that refers to it.
 - **Which translation holds up an entry that has two ways to go out?** Say that `b` refers to `a`, whose older pair waits for `x` and whose newer pair waits for `y`. Either translation would publish `b`, so it's counted under neither, since the list counts what *can't* go out without a step. `y` gets `a`'s newer wording, and `x` gets only itself. The other reading is to count `b` under both, which would rank them higher.
@@ -29,7 +30,7 @@
 - Entries that refer to each other go live together.
 - If a file in approvals/ is damaged, or a pair in it no longer matches its checksum, nothing is published, that entry can't be saved or approved, and what's live stays.
 - Each pair has its own checksum, so reordering whole pairs in a file isn't noticed.
-- If the live edition's contents.txt is missing or isn't a plain file, or the edition's folder isn't a folder, nothing counts as lost. A line that isn't a pair, spelled as `both` writes one, is passed over. If the file can't be read, as when permission is denied, only `publish --accept-loss` goes on.
+- If the live edition's contents.txt is missing or isn't a plain file, or the edition's folder isn't a folder, nothing counts as lost. A line that isn't a pair, spelled as `both` writes one, is passed over. If the file can't be read, as when permission is denied, `status` and `recover` exit with 1, and a publish needs `--accept-loss`.
 - A publish replaces a live edition whose files were changed, added to or removed, or whose folder is no longer a folder.
 - If `live` is anything but a link to an edition, it's left alone, and nothing is published or finished until it's moved away.
 - With nothing ready, a publish still makes an edition, whose two contents pages say that nothing has been published.

@@ -71,7 +71,7 @@ An edition is written to editions/staging, synced, and only then given its numbe
 
 ## Lost approvals
 
-The live pairs are those that live/contents.txt lists. One has lost its approval if its entry has no approved pair with those two numbers, as when a file in approvals/ was deleted or restored from an older backup. That holds even if the entry has a newer pair. `publish` then recovers from any crash, but stages nothing, names those pairs and exits with 1. `save` and `approve` work as usual. To go on, restore the file, approve the pair again, or use `publish --accept-loss`, which may put older wording back or take entries down. A damaged file in approvals/ stops that too.
+The live pairs are those that live/contents.txt lists. One has lost its approval if its entry has no approved pair with those two numbers, as when a file in approvals/ was deleted or restored from an older backup. That holds even if the entry has a newer pair. `publish` then recovers from any crash, but stages nothing, names those pairs and exits with 1. `status` and `recover` list them too, and `save` and `approve` work as usual. To go on, restore the file, approve the pair again, or use `publish --accept-loss`, which may put older wording back or take entries down. A damaged file in approvals/ stops that too.
 
 The check has two limits. Pairs are told apart by their numbers alone, so an approval of other wording under the same numbers passes for the live one. And the loss of a pair that isn't live goes unnoticed.
 

@@ -172,7 +172,9 @@ fn recover(path: Path, edit output: Text) {
 fn status(space: Workspace) -> Text {
   approved = approvals.load_all(space)
   chosen = edition.assemble(approved)
-  report.state(live.state(space, chosen), chosen) + backlog(space, approved, chosen)
+  report.state(live.state(space, chosen), chosen)
+    + report.losses(contents.lost(live.listed_pairs(space), approved))
+    + backlog(space, approved, chosen)
 }
 
 fn run(options: Options, edit output: Text) {

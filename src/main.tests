@@ -545,6 +545,7 @@ test "readers get just what a plain list of approvals says, and only at a publis
           expect model.lost().all(named => message.contains(named))
           expect message.count(" = fr ") == model.lost().size
           expect names_in("guide/editions") == editions
+          expect both("status").contains("their approval:\n{model.lost().join("\n")}\n\n")
         }
         :publish(accept_loss) => {
           _ = both(if accept_loss { "publish --accept-loss" } else { "publish" })
@@ -935,5 +936,56 @@ test "nothing counts as lost if the live edition has no list of pairs" with scen
     }
 
     expect both("publish").starts_with("Edition 2 is now live")
+  })
+}
+
+test "status and recover say that publishing is stopped" with scenarios {
+  with_workspace(() => {
+    write_file(fees_approvals, publish_raised_fee())
+    stopped = """
+      Edition 1 is out of date. Publishing would show 2 sections and 0 terms.
+
+      Publishing is stopped, since these live pairs have lost their approval:
+      fees (en 2 = fr 2)
+
+      Translations holding up the most material:
+      words  entries  id    next step
+          6        1  fees  compare en 2 with fr 2, and approve
+
+      """
+    expect both("status") == stopped
+    expect both("recover") == "No publish was interrupted.\n{stopped}"
+  })
+}
+
+test "lost pairs are listed in the order of the contents, before what's held back" with scenarios {
+  with_workspace(() => {
+    for name in ["term:a", "10", "9"] { approve_both(name, 1, "Title", "Titre") }
+    approve_both("apply", 1, "Apply\n[[9]]", "Demande\n[[9]]")
+    _ = both("publish")
+    for slug in ["term-a", "section-10", "section-9"] { remove_file("guide/approvals/{slug}.json") }
+    expect both("status").starts_with("""
+      Edition 1 is out of date. Publishing would show 0 sections and 0 terms.
+
+      Publishing is stopped, since these live pairs have lost their approval:
+      9 (en 1 = fr 1)
+      10 (en 1 = fr 1)
+      term:a (en 1 = fr 1)
+
+      Held back:
+      apply (en 1 = fr 1) waits for 9
+      """)
+  })
+}
+
+test "status goes by the edition that readers have, and recover by the one it finishes"
+    with scenarios {
+  with_workspace(() => {
+    prepare_change(is_first: false)
+    _ = both("publish")
+    rewind_to_step(3)
+    remove_file(fees_approvals)
+    expect both("status").contains("their approval:\nfees (en 1 = fr 1)\n\n")
+    expect both("recover").contains("their approval:\nfees (en 2 = fr 2)\n\n")
   })
 }

@@ -33,6 +33,12 @@ pub fn loss_refusal(lost: [Listing]) -> Text {
     + "approve the pair again, or else use `publish --accept-loss`"
 }
 
+pub fn losses(lost: [Listing]) -> Text {
+  if lost.is_empty() { return "" }
+  "\nPublishing is stopped, since these live pairs have lost their approval:\n"
+    + lost.map(listing => "{listing}\n").join("")
+}
+
 pub fn held_back(held: [HeldBack], chosen: Edition) -> Text {
   if held.is_empty() { return "" }
   var text = "\nHeld back:\n"
