@@ -989,3 +989,12 @@ test "status goes by the edition that readers have, and recover by the one it fi
     expect both("recover").contains("their approval:\nfees (en 2 = fr 2)\n\n")
   })
 }
+
+test "garbled text isn't saved" with scenarios {
+  with_workspace(() => {
+    utf16 = "Fees\n\nSee [[late]].\n".char_list().map(char => "{char}\u{0}").join("")
+    (text, found) = each((utf16, "NUL"), (Text("Late fees\r\rThe fee is $5.\r"), "carriage return"))
+    expect refusal("save late en -", text).contains(found)
+    expect names_in("guide/drafts") == ""
+  })
+}
