@@ -10,6 +10,7 @@ import ./holdups
 import ./live
 import ./pair { Number, Pair, Revision }
 import ./report
+import ./wording { is_legible }
 import ./workspace { Refusal, Workspace }
 
 // Publishes guidance in English and French together, or not at all.
@@ -90,6 +91,13 @@ claim before approvals.add(_, id, approved) {
       and was_drafted(id, :en, numbers.english, approved.english)
       and was_drafted(id, :fr, numbers.french, approved.french)
   }
+}
+
+// Garbled text is never saved or approved, however it got into a draft's file.
+claim before drafts.save(_, _, _, text, _) { is_legible(text.source) }
+
+claim before approvals.add(_, _, approved) {
+  is_legible(approved.english.wording.source) and is_legible(approved.french.wording.source)
 }
 
 // What's published is assembled from the recorded approvals and nothing else, once they're durable.

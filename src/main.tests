@@ -998,3 +998,25 @@ test "garbled text isn't saved" with scenarios {
     expect names_in("guide/drafts") == ""
   })
 }
+
+test "saving, approving and the list agree on which texts are garbled" with scenarios {
+  set_time_limit(120s)
+  with_workspace(() => {
+    pieces = ["é", "\u{0}", "\r", "\n"]
+    text = "Fees{each(pieces)}{each(pieces)}{each(pieces)}"
+    language = each(Language.all).name
+    save_both("fees", "Fees", "Droits")
+    write_file("guide/drafts/section-fees/{language}-1.txt", text)
+
+    if text.contains("\u{0}") or text.replace("\r\n", "").contains("\r") {
+      found = if text.contains("\u{0}") { "NUL" } else { "carriage return" }
+      expect both("status").ends_with("fees  save {language} 1 again, since an edit broke it\n")
+      expect refusal("approve fees --en 1 --fr 1").contains(found)
+      expect refusal("save fees {language} -", text).contains(found)
+    } else {
+      expect both("status").ends_with("fees  compare en 1 with fr 1, and approve\n")
+      _ = both("approve fees --en 1 --fr 1")
+      _ = both("save fees {language} -", text)
+    }
+  })
+}

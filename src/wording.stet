@@ -29,6 +29,13 @@ pub spec fn refers_to(blocks: [Block], target: Id) -> Bool {
   }
 }
 
+// Whether the text has no NUL, and a line feed follows each of its carriage returns.
+pub spec fn is_legible(source: Str) -> Bool {
+  every at, byte in source.bytes {
+    byte != 0 and if byte == '\r' { at + 1 < source.size and source[at + 1] == '\n' }
+  }
+}
+
 pub table Problem    | message: Str {
   no_title           | "the first line has to be a title"
   reference_in_title | "a title can't hold a reference"
