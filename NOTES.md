@@ -20,6 +20,7 @@
 7. Each listed step can be done as it's written, and is only blamed for what can't go out without it.
 8. Without `--accept-loss`, nothing is staged while a live pair's approval is lost.
 9. A refused publish leaves readers with just what they had once recovery was done.
+10. Every approval that the program ever accepted still reads.
 
 ## Other rules that a user would notice
 - Saving the same text as the latest revision adds no revision.
@@ -38,5 +39,7 @@
 - A term's page ends with the other language's term, and each language lists its terms in its own alphabetical order.
 - An id's name starts with a letter or a digit, and has at most 242 bytes, so that it fits in a file's name.
 - Links inside a workspace aren't followed, and files in drafts/ or approvals/ whose names `both` wouldn't use are ignored. So is anything but a folder directly in drafts/, though it stops a save of the entry whose name it has.
+- A garbled draft is listed as broken, unless the newest pair has it, with the same number and text, or it's older than that pair. A pair that's already approved with garbled text isn't damaged, and is published as it stands.
+- A text with several faults is refused for the first of these: it isn't UTF-8, it has a NUL, it has a lone carriage return, it doesn't parse.
 - If a latest revision is anything but a plain file, it's listed as broken, and the next save takes the following number.
 - If the drafts can't be read, as when permission is denied, a publish still switches the editions and says so, and then exits with 1 in place of the list.

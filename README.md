@@ -56,7 +56,7 @@ In the list, `words` and `entries` count the unpublished sections and terms that
 
 An entry is a section, such as `fees` or `2.1-late-fees`, or a defined term, such as `term:dependant`. Its id is the same in both languages, and is made of a-z, 0-9, `-` and `.`. Sections are listed in the order of their ids, with 2.9 before 2.10.
 
-A revision is UTF-8 text. The first line is the section's title, or the term. A blank line ends a paragraph, and `- ` starts an item of a list. `[[fees]]` is a link that shows its target's title, and `[[term:dependant|personnes à charge]]` shows words of your own. Only these links count as references.
+A revision is UTF-8 text, with Unix or Windows line ends. Text with a NUL, or with a carriage return that no line feed follows, is garbled, and can't be saved or approved. The first line is the section's title, or the term. A blank line ends a paragraph, and `- ` starts an item of a list. `[[fees]]` is a link that shows its target's title, and `[[term:dependant|personnes à charge]]` shows words of your own. Only these links count as references.
 
 ## On disk
 

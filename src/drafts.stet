@@ -1,5 +1,6 @@
 // Each revision is a text file, such as drafts/section-fees/en-2.txt. Saving only adds files.
 import io
+import ./edition { Approved }
 import ./entry { Id, Language }
 import ./holdups { Draft, Latest }
 import ./pair { Number, Pair, Revision }
@@ -82,28 +83,35 @@ pub fn load(space: Workspace, id: Id, language: Language, number: Number) -> Rev
   Revision { number, wording: parse(space.folder.name_of(path), bytes) }
 }
 
-pub fn load_latest(space: Workspace) -> Map<Id, Latest> {
+pub fn load_latest(space: Workspace, approved: Approved) -> Map<Id, Latest> {
   var entries = Map<Id, Latest>()
   for name in space.folder.list_names(workspace.drafts) {
     id = Id.from_slug(name) else continue
     if space.folder.stat(folder_of(id))?.kind != :folder { continue }
+    newest = pair.newest(if approved.get(id) is some(pairs) { pairs[..] } else { [] })
     entries[id] = Latest {
-      english: latest_draft(space, id, :en),
-      french: latest_draft(space, id, :fr),
+      english: latest_draft(space, id, :en, newest),
+      french: latest_draft(space, id, :fr, newest),
     }
   }
 
   entries
 }
 
-fn latest_draft(space: Workspace, id: Id, language: Language) -> Draft {
+fn latest_draft(space: Workspace, id: Id, language: Language, newest: read Pair?) -> Draft {
   number = latest_number(space, id, language) else return :absent
   bytes = read_if_file(space, path_of(id, language, number)) else return :malformed(number)
   text = wording.parse(bytes.utf8() else return :malformed(number)) catch _ {
     return :malformed(number)
   }
 
-  :written(Revision { number, wording: text })
+  // Garbled text can't be approved, but it needs no repair if the newest pair already has it.
+  revision = Revision { number, wording: text }
+  if wording.find_garbling(text.source) is not none and newest?.side(language) != revision {
+    return :malformed(number)
+  }
+
+  :written(revision)
 }
 
 // Returns none if a link, a folder or a pipe has taken the revision's name.
@@ -115,6 +123,10 @@ fn read_if_file(space: Workspace, path: Str) -> List<u8>? {
 
 pub fn parse(origin: Str, bytes: [u8]) -> Wording {
   source = bytes.utf8() else fail Refusal { message: "{origin}: it isn't UTF-8" }
+  if wording.find_garbling(source) is some(found) {
+    fail Refusal { message: "{origin}: {found.message}" }
+  }
+
   wording.parse(source) catch e { fail Refusal { message: "{origin}: {e}" } }
 }
 

@@ -3,7 +3,7 @@ import ./edition { Approved, Edition }
 import ./entry { Id, Language }
 import ./pair { Mismatch, Number, Pair, Revision }
 
-// An entry's latest revision in one language. An edit in place can leave it malformed.
+// An entry's latest revision in one language. It's malformed if it's garbled or doesn't parse.
 pub type Draft = absent | malformed(Number) | written(Revision)
 pub data Latest { english: Draft = :absent, french: Draft = :absent }
 

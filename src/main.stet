@@ -147,7 +147,7 @@ fn approve(path: Path, id: Id, numbers: Approve) -> Text {
 
 // Drafts are read only for this report, and so never before the link is flipped.
 fn backlog(space: Workspace, approved: Approved, chosen: Edition) -> Text {
-  ranked = holdups.rank(drafts.load_latest(space), approved, chosen)
+  ranked = holdups.rank(drafts.load_latest(space, approved), approved, chosen)
   report.held_back(holdups.held_back(approved, chosen), chosen) + report.ranking(ranked)
 }
 

@@ -1020,3 +1020,50 @@ test "saving, approving and the list agree on which texts are garbled" with scen
     }
   })
 }
+
+// Leaves what the program wrote for a garbled pair, en 2 = fr 2, when it still accepted them.
+fn write_garbled_pair() {
+  write_file("guide/drafts/section-fees/en-2.txt", "F\u{0}e\u{0}e\u{0}s\u{0}")
+  write_file("guide/drafts/section-fees/fr-2.txt", "Droits\r\r5 $\r")
+  write_file(
+    fees_approvals,
+    `{"approvals":[{"english":{"revision":2,"text":"F\u0000e\u0000e\u0000s\u0000"},`
+      + `"french":{"revision":2,"text":"Droits\r\r5 $\r"},`
+      + `"checksum":"39e9cec902274c548aad7974e722fe2e0b1e8939b145ed7e93123f59f8b68eea"}]}`,
+  )
+}
+
+test "a garbled pair that's already approved is published, and can be superseded" with scenarios {
+  with_workspace(() => {
+    write_garbled_pair()
+    expect both("publish") == """
+      Edition 1 is now live, with 1 section and 0 terms in both languages.
+
+      No translations are outstanding.
+
+      """
+    expect live_files()["en/section-fees.html"].contains("<h1>F\u{0}e\u{0}e\u{0}s\u{0}</h1>")
+    expect live_files()["fr/section-fees.html"].contains("<h1>Droits&#13;&#13;5 $</h1>")
+    expect refusal("approve fees --en 2 --fr 2")
+      == "guide/drafts/section-fees/en-2.txt: it has a NUL, as a file in UTF-16 does"
+
+    approve_both("fees", 3, "Fees\r\n\r\n$5\r\n", "Droits\r\n\r\n5 $\r\n")
+    _ = both("publish")
+    expect live_files()["en/section-fees.html"].contains("<h1>Fees</h1>\n<p>$5</p>")
+  })
+}
+
+test "a garbled draft is listed as broken, unless it's in the newest pair or older" with scenarios {
+  with_workspace(() => {
+    write_garbled_pair()
+    remove_file("guide/drafts/section-fees/fr-2.txt")
+    (number, is_edited) = (each(1, 2, 3), each(false, true))
+    text = if is_edited { "Droits\r\r9 $\r" } else { "Droits\r\r5 $\r" }
+    write_file("guide/drafts/section-fees/fr-{number}.txt", text)
+    if number == 1 or (number == 2 and not is_edited) {
+      expect both("status").ends_with("No translations are outstanding.\n")
+    } else {
+      expect both("status").ends_with("fees  save fr {number} again, since an edit broke it\n")
+    }
+  })
+}

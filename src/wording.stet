@@ -36,6 +36,23 @@ pub spec fn is_legible(source: Str) -> Bool {
   }
 }
 
+pub table Garbling | message: Str {
+  nul              | "it has a NUL, as a file in UTF-16 does"
+  lone_return      | "it has a carriage return that no line feed follows"
+}
+
+// This is no part of `parse`, since pairs that are already approved may have such text.
+pub fn find_garbling(source: Str) -> Garbling? {
+  claim (result is none) == is_legible(source)
+
+  if source.bytes.has(0) { return :nul }
+  for at, byte in source.bytes {
+    if byte == '\r' and source.get(at + 1) != '\n' { return :lone_return }
+  }
+
+  none
+}
+
 pub table Problem    | message: Str {
   no_title           | "the first line has to be a title"
   reference_in_title | "a title can't hold a reference"
