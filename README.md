@@ -84,6 +84,7 @@ The proofs follow a wording from `approve` to the files that are staged. They ta
 - A new revision is numbered above every approved one in its language, even if their files are gone.
 - A pair is only recorded by `approve`, and holds the English and French revisions that the command line named, as they were read then.
 - A new approval keeps all of the entry's earlier ones, in order, and adds nothing else. If the saved file is accepted, it reads back as the same numbers and text. That it's accepted is only tested.
+- Garbled text is never saved or approved, and no other text is taken for garbled. That a garbled pair from an earlier version still reads, and how its drafts are listed, are only tested.
 
 **Choosing an edition**
 - What's published is assembled from the recorded approvals alone, after they've been synced. No entry's file is skipped, and the wording is parsed from the approval's own copy.
@@ -98,7 +99,9 @@ The proofs follow a wording from `approve` to the files that are staged. They ta
 - The rest of the step from a layout to HTML is only tested.
 
 **Publishing and recovering**
-- A publish stages all of those files and no others. It goes no further if a write failed.
+- Without `--accept-loss`, nothing is staged unless each pair in the live contents.txt, as it's read after recovery, is among its entry's approvals. No line that spells a pair is missed. A publish that's refused for a loss changes nothing after its recovery, and none is refused for a pair that's still approved.
+- That contents.txt is written with the edition's pairs, and how a loss is reported, are only tested.
+- A publish stages all of the edition's files and no others. It goes no further if a write failed.
 - It then syncs them, makes the link `next`, renames the staging to an unused number, and renames `next` over `live`. Each step is durable before the following one.
 - No command removes `live` or moves it away. It's only ever replaced, by that one rename. Nothing is removed but `next` and the staging.
 - Only `publish` stages an edition, only it and `recover` flip the link, and `status` changes nothing. Opening the workspace to change it takes its lock exclusively. That the lock is held to the end is only tested.

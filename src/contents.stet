@@ -24,13 +24,21 @@ pub fn encode(chosen: Edition, ids: [Id]) -> Text {
 
 // Passes over any line that isn't a pair.
 pub fn decode(saved: [u8]) -> Set<Listing> {
+  claim every listing: Listing {
+    result.has(listing) == any line in saved.utf8_lossy().lines() { line == listing.line() }
+  }
+
   Set.of(saved.utf8_lossy().lines().filter_map(line => Listing.parse(line)))
 }
 
 fn Listing.line(self) -> Text { "{@id} en {@english} = fr {@french}" }
 
 fn Listing.parse(line: Str) -> Listing? {
-  [name, _, english, _, _, french] = line.split(' ').list() else return none
+  claim every listing: Listing { (result == listing) == (line == listing.line()) }
+
+  (name, rest) = line.cut(' ')
+  (english, tail) = (try (try rest).strip_prefix("en ")).cut(' ')
+  french = try (try tail).strip_prefix("= fr ")
   listing = Listing {
     id: try Id.parse(name),
     english: try Number.of(try english.to_int()),
@@ -40,8 +48,19 @@ fn Listing.parse(line: Str) -> Listing? {
   if line == listing.line() { listing } else { none }
 }
 
-// Returns those whose entry has no approved pair with their two numbers, in the same order.
+// Whether its entry has an approved pair with its two numbers.
+pub spec fn is_approved(listing: Listing, approved: Approved) -> Bool {
+  approved.has(listing.id) and any kept in approved[listing.id] {
+    kept.english.number == listing.english and kept.french.number == listing.french
+  }
+}
+
+// Keeps the order in which they're listed.
 pub fn lost(listed: Set<Listing>, approved: Approved) -> List<Listing> {
+  claim every listing: Listing {
+    result.has(listing) == (listed.has(listing) and not is_approved(listing, approved))
+  }
+
   listed.keys().filter(listing => {
     pairs = approved.get(listing.id) else return true
     not pairs.any(

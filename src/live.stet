@@ -34,11 +34,33 @@ pub fn state(space: Workspace, chosen: Edition) -> State {
   }
 }
 
+// Whether the edition was seen not to be a folder, or its list of pairs not to be a plain file.
+spec fn lacks_contents(number: Int) -> Bool {
+  any io.Folder.stat(_, path) returned found {
+    (path == path_of(number) and found?.kind != :folder)
+      or (path == contents_of(number) and found?.kind != :file)
+  }
+}
+
 // Returns the pairs that readers have. An edition that has lost its list of them has none.
 pub fn listed_pairs(space: Workspace) -> Set<Listing> {
+  claim never uses files except [files.read]
+
+  // They come from the live edition's own file. No failure to read it is taken for an empty list.
+  claim if succeeds {
+    any linked_edition(_, link) returned linked {
+      link == live_link
+        and if linked is some(number) {
+          lacks_contents(number) or any io.Folder.read(_, path, _) returned saved {
+            path == contents_of(number) and identical(result, contents.decode(saved))
+          }
+        }
+    }
+  }
+
   folder = space.folder
   number = linked_edition(folder, live_link) else return Set()
-  path = "{path_of(number)}/{contents.file_name}"
+  path = contents_of(number)
   if folder.stat(path_of(number))?.kind != :folder or folder.stat(path)?.kind != :file {
     return Set()
   }
@@ -303,3 +325,4 @@ fn linked_edition(folder: io.Folder, link: Str) -> Int? {
 }
 
 fn path_of(number: Int) -> Text { "{workspace.editions}/{number}" }
+fn contents_of(number: Int) -> Text { "{path_of(number)}/{contents.file_name}" }

@@ -111,6 +111,21 @@ claim before live.publish(_, chosen) {
     }
 }
 
+// Nothing is staged while a live pair's approval is lost, unless the command line accepts that.
+claim before live.publish(_, _) {
+  any cli.read<Options>(_, _, _, _, _) returned options {
+    options.command is :publish(flags) and (flags.accept_loss or found_nothing_lost())
+  }
+}
+
+spec fn found_nothing_lost() -> Bool {
+  any live.listed_pairs(_) returned listed {
+    every approvals.load_all(_) returned recorded {
+      every listing in listed { contents.is_approved(listing, recorded) }
+    }
+  }
+}
+
 spec fn was_drafted(id: Id, language: Language, number: Number, side: Revision) -> Bool {
   any drafts.load(_, entry, in_language, numbered) returned draft {
     entry == id and in_language == language and numbered == number and identical(draft, side)
@@ -153,6 +168,23 @@ fn backlog(space: Workspace, approved: Approved, chosen: Edition) -> Text {
 
 fn publish(path: Path, accept_loss: Bool, edit output: Text) {
   claim if succeeds { live.publish returned _ }
+
+  // The live pairs are read once recovery is over, and from then on only `live.publish` writes. So
+  // a refusal leaves readers with what recovery gave them.
+  claim before live.listed_pairs(_) { live.recover returned _ }
+  claim live.recover.calls.size <= 1
+  claim never uses files except [
+    files.read,
+    workspace.open_to_edit,
+    live.recover,
+    approvals.make_durable,
+    live.publish,
+  ]
+
+  // It isn't refused if nothing is lost, or if the loss is accepted.
+  claim if accept_loss or found_nothing_lost() {
+    after approvals.load_all(_) returned _ { live.publish called }
+  }
 
   space = workspace.open_to_edit(path)
   output.add(report.recovery(live.recover(space)))
