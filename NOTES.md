@@ -2,13 +2,6 @@
 
 ## Open questions about the spec
 - **Which pairs does `status` check for a lost approval, while an interrupted publish waits to be finished?** Those of the edition that readers have, like the rest of its report, since it doesn't recover. `recover` and `publish` check the edition that they finish, so they may name other pairs. The other reading is for `status` to look ahead to that edition.
-- **Should `approve` accept a revision that was edited in place?** It does, and records the file as it stands then. So an edit made between a reviewer's reading and their `approve` is published unseen. Drafts are read-only, which only discourages that. The other reading is to refuse, so that every change needs a new number.
-- **What do readers see while a section's newest pair is held back?** Its newest older pair whose references are all ready. A section with no such pair is left out. The other reading is to drop the section, but then one approval could take down guidance that's live, and all that refers to it.
-- **Which translation holds up an entry that has two ways to go out?** Say that `b` refers to `a`, whose older pair waits for `x` and whose newer pair waits for `y`. Either translation would publish `b`, so it's counted under neither, since the list counts what *can't* go out without a step. `y` gets `a`'s newer wording, and `x` gets only itself. The other reading is to count `b` under both, which would rank them higher.
-- **Where is a term defined?** In an entry of its own, which is saved, approved and held back just as a section is. So a term can't be defined twice, or vanish when some section is revised.
-- **Which pair is newest when two cross,** as English 3 with French 2 and English 2 with French 3 do? The one whose revision numbers add up to more, and on a tie the one approved later. Neither language outranks the other.
-- **How is "the most material" measured?** In words of unpublished wording. A revised entry counts whole, however little of it changed.
-- **Can an approval be withdrawn, or a section retired?** The spec doesn't ask for either, so no command does it. A wrong pair is superseded by approving a newer one.
 
 ## Rules that must always hold
 1. Every live section has an approved counterpart in the other language, at every moment.
@@ -20,12 +13,18 @@
 7. Each listed step can be done as it's written, and is only blamed for what can't go out without it.
 8. Without `--accept-loss`, nothing is staged while a live pair's approval is lost.
 9. A refused publish leaves readers with just what they had once recovery was done.
-10. Every approval that the program ever accepted still reads.
+10. Every approval that was accepted before garbled text was refused still reads.
 
 ## Other rules that a user would notice
 - Saving the same text as the latest revision adds no revision.
 - Deleting a draft's file doesn't withdraw its approval. An approved number is never given out again, and drafts that are numbered below the newest pair's aren't listed.
-- A revision that's edited in place counts as unpaired. Its approved wording stays live until it's approved again.
+- A revision that's edited in place counts as unpaired. Its approved wording stays live until it's approved again, which records the file as it stands then.
+- Of an entry's pairs, the newest is the one whose revision numbers add up to more, and on a tie the one approved later.
+- While an entry's newest pair is held back, its newest older pair whose references are all ready stands in. An entry with no such pair is left out.
+- A term is defined in an entry of its own, which is saved, approved and held back just as a section is.
+- No command withdraws an approval or retires an entry. A wrong pair is superseded by approving a newer one.
+- Material is measured in words of unpublished wording. A revised entry counts whole, however little of it changed.
+- An entry that either of two translations would let out is counted under neither.
 - If an entry's two latest drafts refer to different entries, the list says how they differ, and asks for a revision and not an approval. It counts them as needing all that either one refers to.
 - Nobody is asked to write an entry that only an older pair refers to, so the counts don't treat that pair as a way to go out.
 - Entries that refer to each other go live together.
@@ -39,7 +38,7 @@
 - A term's page ends with the other language's term, and each language lists its terms in its own alphabetical order.
 - An id's name starts with a letter or a digit, and has at most 242 bytes, so that it fits in a file's name.
 - Links inside a workspace aren't followed, and files in drafts/ or approvals/ whose names `both` wouldn't use are ignored. So is anything but a folder directly in drafts/, though it stops a save of the entry whose name it has.
-- A garbled draft is listed as broken, unless the newest pair has it, with the same number and text, or it's older than that pair. A pair that's already approved with garbled text isn't damaged, and is published as it stands.
+- A garbled draft is listed as broken, unless the newest pair has it, with the same number and text, or it's older than that pair. A pair that's already approved with garbled text isn't damaged, and is published as it stands. If it loses its approval, it can't be approved again.
 - A text with several faults is refused for the first of these: it isn't UTF-8, it has a NUL, it has a lone carriage return, it doesn't parse.
 - If a latest revision is anything but a plain file, it's listed as broken, and the next save takes the following number.
 - If the drafts can't be read, as when permission is denied, a publish still switches the editions and says so, and then exits with 1 in place of the list.
