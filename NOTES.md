@@ -1,34 +1,43 @@
 # Notes
 
 ## Open questions about the spec
-- **Which pairs does `status` check for a lost approval, while an interrupted publish waits to be finished?** Those of the edition that readers have, like the rest of its report, since it doesn't recover. `recover` and `publish` check the edition that they finish, so they may name other pairs. The other reading is for `status` to look ahead to that edition.
+- **Is it a knock-on change if only a link's words change?** A link shows its target's title, so withdrawing a pair that changed a title also changes the pages that link to it. That isn't counted: an entry changes only if it's left out or gets another pair, since those are the two changes that the commands report. The other reading is to ask for `--accept-knock-on` there too.
+- **Should a deleted removals.json stop a publish, as a damaged one does?** It doesn't, since an existing workspace has none either. So deleting that file, or restoring an older copy of it, undoes withdrawals and retirements.
 
 ## Rules that must always hold
 1. Every live section has an approved counterpart in the other language, at every moment.
 2. Every cross-reference leads to a live section or term, and to the same one in both editions.
 3. Wording that's edited after approval stays unpublished until it's paired again.
-4. Readers get the newest approved pair that can go out, and nothing is held back without cause.
+4. Readers get the newest approved pair that can go out, among those that aren't withdrawn or retired, and nothing is held back without cause.
 5. Whenever a publish crashes, readers have all of the old editions or all of the new, and the next run finishes or discards what was staged.
 6. No saved revision or approval is lost, even if editors work at once or the power fails.
 7. Each listed step can be done as it's written, and is only blamed for what can't go out without it.
-8. Without `--accept-loss`, nothing is staged while a live pair's approval is lost.
+8. Without `--accept-loss`, nothing is staged while a live pair's approval is lost. One that's withdrawn, or whose entry is retired, isn't lost.
 9. A refused publish leaves readers with just what they had once recovery was done.
 10. Every approval that was accepted before garbled text was refused still reads.
+11. No edition is staged with a withdrawn pair until it's approved again, or with a retired entry until it's reinstated, even with `--accept-loss`, and whatever is restored or deleted in approvals/.
+12. Without `--accept-knock-on`, withdrawing or retiring changes what would be published for no other entry.
+13. After a crash, a `withdraw`, `retire` or `reinstate` has happened wholly or not at all, and one that reported success survives a power cut.
 
 ## Other rules that a user would notice
 - Saving the same text as the latest revision adds no revision.
-- Deleting a draft's file doesn't withdraw its approval. An approved number is never given out again, and drafts that are numbered below the newest pair's aren't listed.
+- Deleting a draft's file doesn't withdraw its approval. An approved number is never given out again, even once it's withdrawn, and drafts that are numbered below the newest pair's aren't listed.
 - A revision that's edited in place counts as unpaired. Its approved wording stays live until it's approved again, which records the file as it stands then.
 - Of an entry's pairs, the newest is the one whose revision numbers add up to more, and on a tie the one approved later.
 - While an entry's newest pair is held back, its newest older pair whose references are all ready stands in. An entry with no such pair is left out.
 - A term is defined in an entry of its own, which is saved, approved and held back just as a section is.
-- No command withdraws an approval or retires an entry. A wrong pair is superseded by approving a newer one.
+- A withdrawal covers every wording under its two numbers, even one that's restored later. Approving them again lets in just that wording, and the numbers then no longer count as withdrawn, so the pair can be lost like any other.
+- An entry counts as saved or approved if it has a revision's file or an approval, is live, or was ever withdrawn from or retired. So a live pair that has lost its approval can be withdrawn, and its entry retired. Until then, `history` leaves that pair out.
+- Reinstating an entry that isn't retired succeeds, and changes nothing. A retired entry's pairs can still be withdrawn.
+- An entry that's asked to drop its references to retired entries is still taken to need the others. So is one whose draft is broken.
+- If removals.json is damaged, every command but `init` exits with 1, since even `save` needs the withdrawn numbers. `publish` and `recover` still finish or discard an interrupted publish first.
+- While an interrupted publish waits to be finished, `status` and `history` go by the edition that readers have. `recover` and `publish` check the one that they finish, so they may name other lost pairs.
 - Material is measured in words of unpublished wording. A revised entry counts whole, however little of it changed.
 - An entry that either of two translations would let out is counted under neither.
 - If an entry's two latest drafts refer to different entries, the list says how they differ, and asks for a revision and not an approval. It counts them as needing all that either one refers to.
 - Nobody is asked to write an entry that only an older pair refers to, so the counts don't treat that pair as a way to go out.
 - Entries that refer to each other go live together.
-- If a file in approvals/ is damaged, or a pair in it no longer matches its checksum, nothing is published, that entry can't be saved or approved, and what's live stays.
+- If a file in approvals/ is damaged, or a pair in it no longer matches its checksum, nothing is published, withdrawn or retired, every command on that entry is refused, and what's live stays.
 - Each pair has its own checksum, so reordering whole pairs in a file isn't noticed.
 - If the live edition's contents.txt is missing or isn't a plain file, or the edition's folder isn't a folder, nothing counts as lost. A line that isn't a pair, spelled as `both` writes one, is passed over. If the file can't be read, as when permission is denied, `status` and `recover` exit with 1, and a publish needs `--accept-loss`.
 - A publish replaces a live edition whose files were changed, added to or removed, or whose folder is no longer a folder.
