@@ -2,24 +2,23 @@
 // It's the only record of what's live that doesn't depend on the approvals.
 import ./edition { Approved, Edition }
 import ./entry { Id }
-import ./pair { Number }
+import ./pair { Number, Pair }
 
 pub const file_name = "contents.txt"
 
 // A pair as that file knows it, which is by its numbers alone.
 pub data Listing { id: Id, english: Number, french: Number }
 
+pub fn Listing.of(id: Id, approved: Pair) -> Listing {
+  Listing { id, english: approved.english.number, french: approved.french.number }
+}
+
 pub Listing is Shown {
   fn text(self) -> Text { "{@id} (en {@english} = fr {@french})" }
 }
 
 pub fn encode(chosen: Edition, ids: [Id]) -> Text {
-  lines = ids.map(id => {
-    shown = chosen.pairs[id]
-    Listing { id, english: shown.english.number, french: shown.french.number }.line() + "\n"
-  })
-
-  lines.join("")
+  ids.map(id => Listing.of(id, chosen.pairs[id]).line() + "\n").join("")
 }
 
 // Passes over any line that isn't a pair.

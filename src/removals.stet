@@ -1,0 +1,62 @@
+// What the editors have taken back: the pairs that they withdrew and the entries that they retired.
+// An approval itself is never removed, so this decides which of them still count.
+import ./contents { Listing }
+import ./edition { Approved }
+import ./entry { Id }
+import ./pair { Pair }
+
+// The two wordings of a pair.
+pub data Texts { english: Text, french: Text }
+
+pub data Removals {
+  // The numbers that were ever withdrawn, with the wordings that have been approved under them
+  // since. A withdrawn wording isn't listed, so no file that's restored can bring it back.
+  withdrawals: Map<Listing, List<Texts>>,
+  // Each entry that was ever retired, and whether it still is.
+  retirements: Map<Id, Bool>,
+}
+
+pub type Change = withdraw(Listing) | approve(Id, Pair) | retire(Id) | reinstate(Id)
+
+pub fn Removals.new() -> Removals { Removals { withdrawals: Map(), retirements: Map() } }
+
+pub fn Removals.after(self, change: Change) -> Removals {
+  var changed = copy self
+  match change {
+    :withdraw(listing) => changed.withdrawals[listing] = []
+    :approve(id, approved) => if edit changed.withdrawals.get(Listing.of(id, approved))
+        is some(since) {
+      since.push_unique(texts_of(approved))
+    }
+    :retire(id) => changed.retirements[id] = true
+    :reinstate(id) => if @is_retired(id) { changed.retirements[id] = false }
+  }
+
+  changed
+}
+
+pub fn Removals.is_retired(self, id: Id) -> Bool { @retirements.get(id) == true }
+
+// Leaves out the retired entries, and the withdrawn pairs of the others.
+pub fn Removals.remaining(self, take recorded: Approved) -> Approved {
+  var approved = Approved()
+  for id, pairs in take recorded {
+    if not @is_retired(id) { approved[id] = @remaining_pairs(id, pairs) }
+  }
+
+  approved
+}
+
+// Leaves out the withdrawn pairs, whether or not the entry is retired.
+pub fn Removals.remaining_pairs(self, id: Id, take pairs: List<Pair>) -> List<Pair> {
+  pairs.retain(candidate => {
+    since = @withdrawals.get(Listing.of(id, candidate)) else return true
+    since.has(texts_of(candidate))
+  })
+
+  pairs
+}
+
+fn texts_of(approved: Pair) -> Texts {
+  Texts { english: approved.english.wording.source, french: approved.french.wording.source }
+}
