@@ -1,5 +1,6 @@
 // Each edition has a file that lists its pairs, with a line such as "fees en 2 = fr 1" for each.
 // It's the only record of what's live that doesn't depend on the approvals.
+import json { Json }
 import ./edition { Approved, Edition }
 import ./entry { Id }
 import ./pair { Number, Pair }
@@ -8,6 +9,7 @@ pub const file_name = "contents.txt"
 
 // A pair as that file knows it, which is by its numbers alone.
 pub data Listing { id: Id, english: Number, french: Number }
+pub Listing is Json
 
 pub fn Listing.of(id: Id, approved: Pair) -> Listing {
   Listing { id, english: approved.english.number, french: approved.french.number }

@@ -1,5 +1,6 @@
 // An entry is a section or a defined term. Its id is the same in both languages, and is all that a
 // cross-reference holds.
+import json { Json }
 
 pub table Language | title: Str {
   en               | "English"
@@ -28,6 +29,7 @@ fn is_name(text: Str) -> Bool {
 
 pub type Name = Text where is_name(it)
 pub data Id { kind: Kind, name: Name }
+pub Id is Json
 
 // Reads an id as editors write it: "fees" for a section, or "term:dependant" for a term.
 pub fn Id.parse(text: Str) -> Id? {

@@ -1,5 +1,6 @@
 // What the editors have taken back: the pairs that they withdrew and the entries that they retired.
 // An approval itself is never removed, so this decides which of them still count.
+import json { Json }
 import ./contents { Listing }
 import ./edition { Approved }
 import ./entry { Id }
@@ -15,6 +16,8 @@ pub data Removals {
   // Each entry that was ever retired, and whether it still is.
   retirements: Map<Id, Bool>,
 }
+
+pub Removals is Json
 
 pub type Change = withdraw(Listing) | approve(Id, Pair) | retire(Id) | reinstate(Id)
 
