@@ -2,13 +2,15 @@ import cli
 import io
 import system
 import ./approvals
-import ./contents
+import ./contents { Listing }
 import ./drafts
 import ./edition { Approved, Edition }
 import ./entry { Id, Language }
 import ./holdups
 import ./live
 import ./pair { Number, Pair, Revision }
+import ./removal_file
+import ./removals { Change, Removals }
 import ./report
 import ./wording { is_legible }
 import ./workspace { Refusal, Workspace }
@@ -17,12 +19,13 @@ import ./workspace { Refusal, Workspace }
 data Options { folder: cli.File, command: Command }
 
 type Command =
-  | init                           // make an empty workspace
-  | save(entry: Text, Save)        // save a new revision of a section, or of term:NAME
-  | approve(entry: Text, Approve)  // record that two revisions are equivalent
-  | publish(Publish)               // switch both languages to the newest pairs that are ready
-  | recover                        // only finish or discard an interrupted publish
-  | status                         // show what is live and what is waiting, and change nothing
+  | init                             // make an empty workspace
+  | save(entry: Text, Save)          // save a new revision of a section, or of term:NAME
+  | approve(entry: Text, Approve)    // record that two revisions are equivalent
+  | withdraw(entry: Text, Withdraw)  // take back every approval with two numbers
+  | publish(Publish)                 // switch both languages to the newest pairs that are ready
+  | recover                          // only finish or discard an interrupted publish
+  | status                           // show what is live and what is waiting, and change nothing
 
 data Save {
   language: Language,    // en or fr
@@ -34,6 +37,11 @@ data Approve {
   french: Number,   // the French revision
 }
 
+data Withdraw {
+  english: Number,  // the English revision
+  french: Number,   // the French revision
+}
+
 data Publish {
   accept_loss: Bool,  // go by the approvals that are left, even if a live pair has lost its own
 }
@@ -41,9 +49,10 @@ data Publish {
 Options is cli.Cli { folder as "WORKSPACE", command as "COMMAND" }
 Save is cli.Cli { language as "LANGUAGE", file as "FILE" }
 Approve is cli.Cli { english as "--en N", french as "--fr N" }
+Withdraw is cli.Cli { english as "--en N", french as "--fr N" }
 Publish is cli.Cli { accept_loss as "--accept-loss" }
 
-// Only the last six of these change any file, and each of them has claims of its own.
+// Only the last eight of these change any file, and each of them has claims of its own.
 claim never uses files except [
   files.read,
   io.Folder.open_to_edit,
@@ -52,6 +61,8 @@ claim never uses files except [
   drafts.save,
   approvals.add,
   approvals.make_durable,
+  removal_file.save,
+  removal_file.make_durable,
   live.recover,
   live.publish,
 ]
@@ -160,6 +171,25 @@ fn approve(path: Path, id: Id, numbers: Approve) -> Text {
   "Approved {id} as {approved}.\n"
 }
 
+fn withdraw(path: Path, id: Id, options: Withdraw) -> Text {
+  listing = Listing { id, english: options.english, french: options.french }
+  space = workspace.open_to_edit(path)
+  removed = removal_file.load(space)
+  if not was_ever_approved(space, removed, listing) {
+    fail Refusal { message: "{listing} was never approved" }
+  }
+
+  removal_file.save(space, removed, :withdraw(listing))
+  "Withdrew {listing}.\n"
+}
+
+// Its approval's file may have been deleted, or restored from an older backup.
+fn was_ever_approved(space: Workspace, removed: Removals, listing: Listing) -> Bool {
+  approvals.load_if_any(space, listing.id).any(found => Listing.of(listing.id, found) == listing)
+    or removed.withdrawals.has(listing)
+    or live.listed_pairs(space).has(listing)
+}
+
 // Drafts are read only for this report, and so never before the link is flipped.
 fn backlog(space: Workspace, approved: Approved, chosen: Edition) -> Text {
   ranked = holdups.rank(drafts.load_latest(space, approved), approved, chosen)
@@ -178,6 +208,7 @@ fn publish(path: Path, accept_loss: Bool, edit output: Text) {
     workspace.open_to_edit,
     live.recover,
     approvals.make_durable,
+    removal_file.make_durable,
     live.publish,
   ]
 
@@ -189,9 +220,11 @@ fn publish(path: Path, accept_loss: Bool, edit output: Text) {
   space = workspace.open_to_edit(path)
   output.add(report.recovery(live.recover(space)))
   approvals.make_durable(space)
-  approved = approvals.load_all(space)
+  removal_file.make_durable(space)
+  removed = removal_file.load(space)
+  approved = removed.remaining(approvals.load_all(space))
   if not accept_loss {
-    lost = contents.lost(live.listed_pairs(space), approved)
+    lost = removed.lost(live.listed_pairs(space), approved)
     if not lost.is_empty() { fail Refusal { message: report.loss_refusal(lost) } }
   }
 
@@ -210,10 +243,11 @@ fn recover(path: Path, edit output: Text) {
 }
 
 fn status(space: Workspace) -> Text {
-  approved = approvals.load_all(space)
+  removed = removal_file.load(space)
+  approved = removed.remaining(approvals.load_all(space))
   chosen = edition.assemble(approved)
   report.state(live.state(space, chosen), chosen)
-    + report.losses(contents.lost(live.listed_pairs(space), approved))
+    + report.losses(removed.lost(live.listed_pairs(space), approved))
     + backlog(space, approved, chosen)
 }
 
@@ -235,6 +269,7 @@ fn run(options: Options, edit output: Text) {
     :init => workspace.create(path)
     :save(name, draft) => output.add(save(path, parse_id(name), draft.language, draft.file))
     :approve(name, numbers) => output.add(approve(path, parse_id(name), numbers))
+    :withdraw(name, numbers) => output.add(withdraw(path, parse_id(name), numbers))
     :publish(flags) => publish(path, flags.accept_loss, edit output)
     :recover => recover(path, edit output)
     :status => output.add(status(workspace.open_to_read(path)))

@@ -1067,3 +1067,87 @@ test "a garbled draft is listed as broken, unless it's in the newest pair or old
     }
   })
 }
+
+const removals_file = "guide/removals.json"
+
+test "a withdrawn pair comes down at the next publish, and isn't lost" with scenarios {
+  with_workspace(() => {
+    _ = publish_raised_fee()
+    before = live_files()
+    expect both("withdraw fees --en 2 --fr 2").starts_with("Withdrew fees (en 2 = fr 2).\n")
+    expect live_files() == before and not both("status").contains("stopped")
+
+    expect both(each("publish", "publish --accept-loss")).starts_with("Edition 2 is now live")
+    expect live_files()["contents.txt"] == "apply en 1 = fr 1\nfees en 1 = fr 1\n"
+  })
+}
+
+test "only a pair that was once approved can be withdrawn" with scenarios {
+  with_workspace(() => {
+    backup = publish_raised_fee()
+    expect refusal("withdraw fees --en 2 --fr 1") == "fees (en 2 = fr 1) was never approved"
+    expect refusal("withdraw late --en 1 --fr 1") == "late (en 1 = fr 1) was never approved"
+    expect run_command("guide withdraw fees --en 2").exit_code == 2
+    expect read_file(removals_file) is none
+
+    // This one has lost its approval, but it's still live.
+    write_file(fees_approvals, backup)
+    expect both("withdraw fees --en 2 --fr 2") == "Withdrew fees (en 2 = fr 2).\n"
+    expect both("publish").starts_with("Edition 2 is now live")
+
+    recorded = read_file(removals_file)
+    expect both("withdraw fees --en 2 --fr 2") == "Withdrew fees (en 2 = fr 2).\n"
+    expect read_file(removals_file) == recorded
+  })
+}
+
+test "a damaged record of withdrawals stops the publish, and isn't overwritten" with scenarios {
+  with_workspace(() => {
+    _ = publish_raised_fee()
+    before = live_files()
+    _ = both("withdraw fees --en 2 --fr 2")
+    recorded = read_file(removals_file) else panic("a pair was just withdrawn")
+    damaged = each(Text(""), recorded.replace("fees", "feed"))
+    write_file(removals_file, damaged)
+    for command in ["publish", "publish --accept-loss", "status", "withdraw fees --en 1 --fr 1"] {
+      expect refusal(command) == "{removals_file} is damaged or was edited, so restore it"
+    }
+
+    expect live_files() == before and read_file(removals_file) == damaged
+  })
+}
+
+test "nothing else in the record's place passes for an empty one" with scenarios {
+  with_workspace(() => {
+    plant(each(Stray.all), "removals.json")
+    expect refusal("publish --accept-loss").contains("removals.json")
+    expect names_in("guide/editions") == ""
+  })
+}
+
+test "a power cut can't take away a restored withdrawal that readers have seen" with scenarios {
+  with_workspace(() => {
+    _ = publish_raised_fee()
+    _ = both("withdraw fees --en 2 --fr 2")
+    write_unsynced("removals.json", read_file(removals_file) else panic("it was just written"))
+    _ = both("publish")
+    power_loss()
+    expect both("publish").starts_with("Edition 2 is still current")
+  })
+}
+
+test "recovery finishes a staged pair that was withdrawn since" with scenarios {
+  with_workspace(() => {
+    prepare_change(is_first: false)
+    before = live_files()
+    _ = both("publish")
+    staged = live_files()
+    rewind_to_step(3)
+    _ = both("withdraw fees --en 2 --fr 2")
+    expect live_files() == before
+    expect both("recover").starts_with("Finished an interrupted publish of edition 2.\n")
+    expect live_files() == staged
+    _ = both("publish")
+    expect live_files()["contents.txt"] == "fees en 1 = fr 1\nterm:child en 1 = fr 1\n"
+  })
+}

@@ -40,6 +40,17 @@ pub fn Removals.after(self, change: Change) -> Removals {
 
 pub fn Removals.is_retired(self, id: Id) -> Bool { @retirements.get(id) == true }
 
+// Whether these numbers were withdrawn, and haven't been approved since.
+pub fn Removals.is_withdrawn(self, listing: Listing) -> Bool {
+  @withdrawals.get(listing) is some(since) and since.is_empty()
+}
+
+// Returns the live pairs that have no approval left, apart from those that were taken back.
+pub fn Removals.lost(self, listed: Set<Listing>, remaining: Approved) -> List<Listing> {
+  contents.lost(listed, remaining)
+    .filter(listing => not @is_withdrawn(listing) and not @is_retired(listing.id))
+}
+
 // Leaves out the retired entries, and the withdrawn pairs of the others.
 pub fn Removals.remaining(self, take recorded: Approved) -> Approved {
   var approved = Approved()
