@@ -2,7 +2,7 @@
 // It's the only record of what's live that doesn't depend on the approvals.
 import json { Json }
 import ./edition { Approved, Edition }
-import ./entry { Id }
+import ./entry { Id, Language }
 import ./pair { Number, Pair }
 
 pub const file_name = "contents.txt"
@@ -13,6 +13,10 @@ pub Listing is Json
 
 pub fn Listing.of(id: Id, approved: Pair) -> Listing {
   Listing { id, english: approved.english.number, french: approved.french.number }
+}
+
+pub fn Listing.number(self, language: Language) -> Number {
+  if language is :en { @english } else { @french }
 }
 
 pub Listing is Shown {

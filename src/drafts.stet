@@ -4,6 +4,7 @@ import ./edition { Approved }
 import ./entry { Id, Language }
 import ./holdups { Draft, Latest }
 import ./pair { Number, Pair, Revision }
+import ./removals { Removals }
 import ./wording { Wording }
 import ./workspace { Refusal, Workspace }
 
@@ -20,7 +21,14 @@ spec fn has_text(id: Id, language: Language, number: Number, text: Str) -> Bool 
 }
 
 // Adds a revision, unless the latest one has this very text. So it's safe to repeat after a crash.
-pub fn save(space: Workspace, id: Id, language: Language, text: Wording, pairs: [Pair]) -> Saved {
+pub fn save(
+  space: Workspace,
+  id: Id,
+  language: Language,
+  text: Wording,
+  pairs: [Pair],
+  removed: Removals,
+) -> Saved {
   // `save_new` fails if the name is taken, so no revision is ever replaced or removed.
   claim never uses files except [
     files.read,
@@ -52,7 +60,7 @@ pub fn save(space: Workspace, id: Id, language: Language, text: Wording, pairs: 
   }
 
   space.folder.make_folders(folder_of(id))
-  var highest = pair.highest_number(pairs, language)
+  var highest = max(pair.highest_number(pairs, language), removed.highest_number(id, language))
   if latest_number(space, id, language) is some(latest) and latest >= highest {
     path = path_of(id, language, latest)
     if read_if_file(space, path) is some(bytes) and bytes == text.source.bytes {

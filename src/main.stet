@@ -81,14 +81,14 @@ claim before io.Folder.save(_, path, _, _, _) {
 }
 
 // A revision is only saved for the entry and the language that the editor named.
-claim before drafts.save(_, id, language, _, _) {
+claim before drafts.save(_, id, language, _, _, _) {
   any cli.read<Options>(_, _, _, _, _) returned options {
     options.command is :save(name, draft) and Id.parse(name) == id and draft.language == language
   }
 }
 
 // It's numbered with that entry's approvals in view.
-claim before drafts.save(_, id, _, _, pairs) {
+claim before drafts.save(_, id, _, _, pairs, _) {
   any approvals.load_if_any(_, entry) returned recorded {
     entry == id and identical(recorded, pairs)
   }
@@ -105,7 +105,7 @@ claim before approvals.add(_, id, approved) {
 }
 
 // Garbled text is never saved or approved, however it got into a draft's file.
-claim before drafts.save(_, _, _, text, _) { is_legible(text.source) }
+claim before drafts.save(_, _, _, text, _, _) { is_legible(text.source) }
 
 claim before approvals.add(_, _, approved) {
   is_legible(approved.english.wording.source) and is_legible(approved.french.wording.source)
@@ -152,7 +152,8 @@ fn parse_id(text: Str) -> Id {
 fn save(path: Path, id: Id, language: Language, file: cli.FileOrDash) -> Text {
   text = drafts.parse(file.text(), io.reader_or_stdin(file.path()).read_all())
   space = workspace.open_to_edit(path)
-  saved = drafts.save(space, id, language, text, approvals.load_if_any(space, id))
+  pairs = approvals.load_if_any(space, id)
+  saved = drafts.save(space, id, language, text, pairs, removal_file.load(space))
   "{if saved.is_new { "Saved" } else { "Already saved" }} {id} as {language.name} {saved.number}.\n"
 }
 
@@ -160,10 +161,14 @@ fn approve(path: Path, id: Id, numbers: Approve) -> Text {
   claim if succeeds { approvals.add returned _ }
 
   space = workspace.open_to_edit(path)
+  removed = removal_file.load(space)
   english = drafts.load(space, id, :en, numbers.english)
   french = drafts.load(space, id, :fr, numbers.french)
   approved = Pair(english, french) catch e { fail Refusal { message: "can't approve {id}: {e}" } }
-  pairs = approvals.add(space, id, approved)
+  recorded = approvals.add(space, id, approved)
+
+  // If its numbers were withdrawn, the pair only counts from this step on.
+  pairs = removal_file.save(space, removed, :approve(id, approved)).remaining_pairs(id, recorded)
   if pair.newest(pairs) is some(newest) and newest != approved {
     return "Approved {id} as {approved}, but {newest} is newer.\n"
   }
@@ -179,7 +184,7 @@ fn withdraw(path: Path, id: Id, options: Withdraw) -> Text {
     fail Refusal { message: "{listing} was never approved" }
   }
 
-  removal_file.save(space, removed, :withdraw(listing))
+  _ = removal_file.save(space, removed, :withdraw(listing))
   "Withdrew {listing}.\n"
 }
 

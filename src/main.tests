@@ -1109,8 +1109,15 @@ test "a damaged record of withdrawals stops the publish, and isn't overwritten" 
     recorded = read_file(removals_file) else panic("a pair was just withdrawn")
     damaged = each(Text(""), recorded.replace("fees", "feed"))
     write_file(removals_file, damaged)
-    for command in ["publish", "publish --accept-loss", "status", "withdraw fees --en 1 --fr 1"] {
-      expect refusal(command) == "{removals_file} is damaged or was edited, so restore it"
+    for command in [
+      "publish",
+      "publish --accept-loss",
+      "status",
+      "save fees en -",
+      "approve fees --en 2 --fr 2",
+      "withdraw fees --en 1 --fr 1",
+    ] {
+      expect refusal(command, "Fees") == "{removals_file} is damaged or was edited, so restore it"
     }
 
     expect live_files() == before and read_file(removals_file) == damaged
@@ -1149,5 +1156,49 @@ test "recovery finishes a staged pair that was withdrawn since" with scenarios {
     expect live_files() == staged
     _ = both("publish")
     expect live_files()["contents.txt"] == "fees en 1 = fr 1\nterm:child en 1 = fr 1\n"
+  })
+}
+
+test "approving withdrawn numbers brings back that wording, and a backup brings back no other"
+    with scenarios {
+  with_workspace(() => {
+    _ = publish_raised_fee()
+    backup = read_file(fees_approvals) else panic("it was just approved")
+    _ = both("withdraw fees --en 2 --fr 2")
+    expect both("approve fees --en 1 --fr 1") == "Approved fees as en 1 = fr 1.\n"
+
+    write_file("guide/drafts/section-fees/en-2.txt", "Fees\n\nThe fee is $7.\n")
+    expect both("approve fees --en 2 --fr 2") == "Approved fees as en 2 = fr 2.\n"
+    _ = both("publish")
+    expect live_files()["en/section-fees.html"].contains("$7")
+
+    write_file(fees_approvals, backup)
+    expect refusal("publish").contains("lost their approval: fees (en 2 = fr 2).")
+    _ = both("publish --accept-loss")
+    expect live_files()["en/section-fees.html"].contains("$5")
+  })
+}
+
+test "approving withdrawn numbers is all or nothing, whatever fails" with scenarios {
+  set_time_limit(120s)
+  with_workspace(() => {
+    approve_both("fees", 1, "Fees", "Droits")
+    _ = both("withdraw fees --en 1 --fr 1")
+    write_file("guide/drafts/section-fees/en-1.txt", each("Fees", "Charges"))
+    check_all_or_nothing("guide approve fees --en 1 --fr 1", reads: ["guide status"])
+  })
+}
+
+test "withdrawn numbers aren't given out again, even if every file that had them is gone"
+    with scenarios {
+  with_workspace(() => {
+    save_both("fees", "Fees", "Droits")
+    _ = both("save fees en -", "Charges")
+    _ = both("approve fees --en 2 --fr 1")
+    _ = both("withdraw fees --en 2 --fr 1")
+    main_host().run_function(() => io.remove_tree("guide/drafts/section-fees"))
+    if each(false, true) { remove_file(fees_approvals) }
+    expect save_fees(:en, "Charges") == 3 and save_fees(:fr, "Droits") == 2
+    expect both("save term:fees en -", "fees") == "Saved term:fees as en 1.\n"
   })
 }

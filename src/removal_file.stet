@@ -20,14 +20,16 @@ pub fn load(space: Workspace) -> Removals {
   }
 }
 
-// Records a change to `removed`, which is what the file has now.
-pub fn save(space: Workspace, removed: Removals, change: Change) {
+// Records a change to `removed`, which is what the file has now, and returns the outcome.
+pub fn save(space: Workspace, removed: Removals, change: Change) -> Removals {
   changed = removed.after(change)
   if changed == removed {
     make_durable(space)
   } else {
     space.folder.save(file_name, encode(changed))
   }
+
+  changed
 }
 
 // A power cut could still take away what a killed `save` left, or a file that was restored by hand.

@@ -3,7 +3,7 @@
 import json { Json }
 import ./contents { Listing }
 import ./edition { Approved }
-import ./entry { Id }
+import ./entry { Id, Language }
 import ./pair { Pair }
 
 // The two wordings of a pair.
@@ -43,6 +43,16 @@ pub fn Removals.is_retired(self, id: Id) -> Bool { @retirements.get(id) == true 
 // Whether these numbers were withdrawn, and haven't been approved since.
 pub fn Removals.is_withdrawn(self, listing: Listing) -> Bool {
   @withdrawals.get(listing) is some(since) and since.is_empty()
+}
+
+// Returns 0 if none of the entry's pairs was ever withdrawn.
+pub fn Removals.highest_number(self, id: Id, language: Language) -> Int {
+  var highest = 0
+  for listing, _ in @withdrawals {
+    if listing.id == id { highest = max(highest, listing.number(language)) }
+  }
+
+  highest
 }
 
 // Returns the live pairs that have no approval left, apart from those that were taken back.
