@@ -91,6 +91,12 @@ pub fn load(space: Workspace, id: Id, language: Language, number: Number) -> Rev
   Revision { number, wording: parse(space.folder.name_of(path), bytes) }
 }
 
+// Whether the entry has a revision in either language.
+pub fn has_any(space: Workspace, id: Id) -> Bool {
+  space.folder.stat(folder_of(id))?.kind == :folder
+    and Language.all.any(language => latest_number(space, id, language) is not none)
+}
+
 pub fn load_latest(space: Workspace, approved: Approved) -> Map<Id, Latest> {
   var entries = Map<Id, Latest>()
   for name in space.folder.list_names(workspace.drafts) {

@@ -23,6 +23,8 @@ type Command =
   | save(entry: Text, Save)          // save a new revision of a section, or of term:NAME
   | approve(entry: Text, Approve)    // record that two revisions are equivalent
   | withdraw(entry: Text, Withdraw)  // take back every approval with two numbers
+  | retire(entry: Text)              // leave a section or a term out of editions and the list
+  | reinstate(entry: Text)           // undo a retirement
   | publish(Publish)                 // switch both languages to the newest pairs that are ready
   | recover                          // only finish or discard an interrupted publish
   | status                           // show what is live and what is waiting, and change nothing
@@ -162,6 +164,10 @@ fn approve(path: Path, id: Id, numbers: Approve) -> Text {
 
   space = workspace.open_to_edit(path)
   removed = removal_file.load(space)
+  if removed.is_retired(id) {
+    fail Refusal { message: "can't approve {id}: it's retired, so reinstate it first" }
+  }
+
   english = drafts.load(space, id, :en, numbers.english)
   french = drafts.load(space, id, :fr, numbers.french)
   approved = Pair(english, french) catch e { fail Refusal { message: "can't approve {id}: {e}" } }
@@ -186,6 +192,31 @@ fn withdraw(path: Path, id: Id, options: Withdraw) -> Text {
 
   _ = removal_file.save(space, removed, :withdraw(listing))
   "Withdrew {listing}.\n"
+}
+
+fn retire(path: Path, id: Id) -> Text {
+  space = workspace.open_to_edit(path)
+  removed = removal_file.load(space)
+  check_known(space, removed, id)
+  _ = removal_file.save(space, removed, :retire(id))
+  "Retired {id}.\n"
+}
+
+fn reinstate(path: Path, id: Id) -> Text {
+  space = workspace.open_to_edit(path)
+  removed = removal_file.load(space)
+  check_known(space, removed, id)
+  _ = removal_file.save(space, removed, :reinstate(id))
+  "Reinstated {id}.\n"
+}
+
+// Any trace of the entry will do, since its drafts or its approvals may have been deleted.
+fn check_known(space: Workspace, removed: Removals, id: Id) {
+  is_known = not approvals.load_if_any(space, id).is_empty()
+    or removed.mentions(id)
+    or drafts.has_any(space, id)
+    or live.listed_pairs(space).any(listing => listing.id == id)
+  if not is_known { fail Refusal { message: "{id} was never saved or approved" } }
 }
 
 // Its approval's file may have been deleted, or restored from an older backup.
@@ -275,6 +306,8 @@ fn run(options: Options, edit output: Text) {
     :save(name, draft) => output.add(save(path, parse_id(name), draft.language, draft.file))
     :approve(name, numbers) => output.add(approve(path, parse_id(name), numbers))
     :withdraw(name, numbers) => output.add(withdraw(path, parse_id(name), numbers))
+    :retire(name) => output.add(retire(path, parse_id(name)))
+    :reinstate(name) => output.add(reinstate(path, parse_id(name)))
     :publish(flags) => publish(path, flags.accept_loss, edit output)
     :recover => recover(path, edit output)
     :status => output.add(status(workspace.open_to_read(path)))

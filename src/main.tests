@@ -1116,6 +1116,8 @@ test "a damaged record of withdrawals stops the publish, and isn't overwritten" 
       "save fees en -",
       "approve fees --en 2 --fr 2",
       "withdraw fees --en 1 --fr 1",
+      "retire apply",
+      "reinstate apply",
     ] {
       expect refusal(command, "Fees") == "{removals_file} is damaged or was edited, so restore it"
     }
@@ -1200,5 +1202,53 @@ test "withdrawn numbers aren't given out again, even if every file that had them
     if each(false, true) { remove_file(fees_approvals) }
     expect save_fees(:en, "Charges") == 3 and save_fees(:fr, "Droits") == 2
     expect both("save term:fees en -", "fees") == "Saved term:fees as en 1.\n"
+  })
+}
+
+test "a retired entry stays out of editions until it's reinstated" with scenarios {
+  with_workspace(() => {
+    _ = publish_raised_fee()
+    before = live_files()
+    expect both("retire apply").starts_with("Retired apply.\n")
+    expect live_files() == before and not both("status").contains("stopped")
+    _ = both(each("publish", "publish --accept-loss"))
+    expect live_files()["contents.txt"] == "fees en 2 = fr 2\n"
+
+    expect both("save apply en -", "How to apply\n[[fees]]") == "Saved apply as en 2.\n"
+    expect refusal("approve apply --en 2 --fr 1")
+      == "can't approve apply: it's retired, so reinstate it first"
+
+    expect both("reinstate apply") == "Reinstated apply.\n"
+    expect live_files()["contents.txt"] == "fees en 2 = fr 2\n"
+    _ = both("publish")
+    expect live_files() == before
+  })
+}
+
+test "an entry can be retired if there's any trace of it, and that can be repeated" with scenarios {
+  with_workspace(() => {
+    approve_both("fees", 1, "Fees", "Droits")
+    trace = each("drafts", "approvals", "live")
+    if trace == "live" { _ = both("publish") }
+    if trace != "approvals" { remove_file(fees_approvals) }
+    if trace != "drafts" {
+      main_host().run_function(() => io.remove_tree("guide/drafts/section-fees"))
+    }
+
+    expect both("reinstate fees") == "Reinstated fees.\n" and read_file(removals_file) is none
+    expect both("retire fees").starts_with("Retired fees.\n")
+    _ = both("publish")
+    recorded = read_file(removals_file)
+    expect both("retire fees") == "Retired fees.\n" and read_file(removals_file) == recorded
+    for _ in 0..2 { expect both("reinstate fees") == "Reinstated fees.\n" }
+  })
+}
+
+test "an entry that's only referred to can't be retired or reinstated" with scenarios {
+  with_workspace(() => {
+    approve_both("term:late", 1, "late\n[[late]]", "tardif\n[[late]]")
+    if each(false, true) { plant(each(Stray.all), "drafts/section-late") }
+    expect refusal("{each("retire", "reinstate")} late") == "late was never saved or approved"
+    expect read_file(removals_file) is none
   })
 }

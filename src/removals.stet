@@ -45,6 +45,11 @@ pub fn Removals.is_withdrawn(self, listing: Listing) -> Bool {
   @withdrawals.get(listing) is some(since) and since.is_empty()
 }
 
+// Whether the entry was ever retired, or had a pair withdrawn.
+pub fn Removals.mentions(self, id: Id) -> Bool {
+  @retirements.has(id) or @withdrawals.any((listing, _) => listing.id == id)
+}
+
 // Returns 0 if none of the entry's pairs was ever withdrawn.
 pub fn Removals.highest_number(self, id: Id, language: Language) -> Int {
   var highest = 0
