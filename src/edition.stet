@@ -74,6 +74,12 @@ pub fn assemble(approved: Approved) -> Edition {
   Edition { pairs }
 }
 
+// Returns the entries that the two editions don't show alike, in the order of their lists of pairs.
+pub fn differences(first: Edition, second: Edition) -> List<Id> {
+  ids = first.pairs.keys() + second.pairs.keys().filter(id => not first.pairs.has(id))
+  ids.filter(id => first.pairs.get(id) != second.pairs.get(id)).sorted_by(id => id.sort_key())
+}
+
 fn best_choice(pairs: [Pair], ready: Set<Id>) -> Pair {
   proved require any candidate in pairs { ready.has_all(candidate.references()) }
   claim ready.has_all(result.references())

@@ -23,7 +23,7 @@ type Command =
   | save(entry: Text, Save)          // save a new revision of a section, or of term:NAME
   | approve(entry: Text, Approve)    // record that two revisions are equivalent
   | withdraw(entry: Text, Withdraw)  // take back every approval with two numbers
-  | retire(entry: Text)              // leave a section or a term out of editions and the list
+  | retire(entry: Text, Retire)      // leave a section or a term out of editions and the list
   | reinstate(entry: Text)           // undo a retirement
   | publish(Publish)                 // switch both languages to the newest pairs that are ready
   | recover                          // only finish or discard an interrupted publish
@@ -40,8 +40,13 @@ data Approve {
 }
 
 data Withdraw {
-  english: Number,  // the English revision
-  french: Number,   // the French revision
+  english: Number,        // the English revision
+  french: Number,         // the French revision
+  accept_knock_on: Bool,  // go ahead even if other entries would change
+}
+
+data Retire {
+  accept_knock_on: Bool,  // go ahead even if other entries would change
 }
 
 data Publish {
@@ -51,7 +56,12 @@ data Publish {
 Options is cli.Cli { folder as "WORKSPACE", command as "COMMAND" }
 Save is cli.Cli { language as "LANGUAGE", file as "FILE" }
 Approve is cli.Cli { english as "--en N", french as "--fr N" }
-Withdraw is cli.Cli { english as "--en N", french as "--fr N" }
+
+Withdraw is cli.Cli {
+  english as "--en N", french as "--fr N", accept_knock_on as "--accept-knock-on"
+}
+
+Retire is cli.Cli { accept_knock_on as "--accept-knock-on" }
 Publish is cli.Cli { accept_loss as "--accept-loss" }
 
 // Only the last eight of these change any file, and each of them has claims of its own.
@@ -190,16 +200,37 @@ fn withdraw(path: Path, id: Id, options: Withdraw) -> Text {
     fail Refusal { message: "{listing} was never approved" }
   }
 
-  _ = removal_file.save(space, removed, :withdraw(listing))
   "Withdrew {listing}.\n"
+    + take_back(space, removed, id, :withdraw(listing), options.accept_knock_on)
 }
 
-fn retire(path: Path, id: Id) -> Text {
+fn retire(path: Path, id: Id, accept_knock_on: Bool) -> Text {
   space = workspace.open_to_edit(path)
   removed = removal_file.load(space)
   check_known(space, removed, id)
-  _ = removal_file.save(space, removed, :retire(id))
-  "Retired {id}.\n"
+  "Retired {id}.\n" + take_back(space, removed, id, :retire(id), accept_knock_on)
+}
+
+// Records a withdrawal or a retirement for this entry, and says what the next publish will change.
+fn take_back(
+  space: Workspace,
+  removed: Removals,
+  id: Id,
+  change: Change,
+  accept_knock_on: Bool,
+) -> Text {
+  approvals.make_durable(space)  // Otherwise a power cut could undo what the comparison rests on.
+  recorded = approvals.load_all(space)
+  earlier = edition.assemble(removed.remaining(recorded))
+  later = edition.assemble(removed.after(change).remaining(recorded))
+  changed = edition.differences(earlier, later)
+  others = changed.filter(other => other != id)
+  if not accept_knock_on and not others.is_empty() {
+    fail Refusal { message: report.knock_on_refusal(others, later) }
+  }
+
+  _ = removal_file.save(space, removed, change)
+  report.changes(changed, later)
 }
 
 fn reinstate(path: Path, id: Id) -> Text {
@@ -305,8 +336,8 @@ fn run(options: Options, edit output: Text) {
     :init => workspace.create(path)
     :save(name, draft) => output.add(save(path, parse_id(name), draft.language, draft.file))
     :approve(name, numbers) => output.add(approve(path, parse_id(name), numbers))
-    :withdraw(name, numbers) => output.add(withdraw(path, parse_id(name), numbers))
-    :retire(name) => output.add(retire(path, parse_id(name)))
+    :withdraw(name, flags) => output.add(withdraw(path, parse_id(name), flags))
+    :retire(name, flags) => output.add(retire(path, parse_id(name), flags.accept_knock_on))
     :reinstate(name) => output.add(reinstate(path, parse_id(name)))
     :publish(flags) => publish(path, flags.accept_loss, edit output)
     :recover => recover(path, edit output)

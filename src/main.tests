@@ -1074,7 +1074,8 @@ test "a withdrawn pair comes down at the next publish, and isn't lost" with scen
   with_workspace(() => {
     _ = publish_raised_fee()
     before = live_files()
-    expect both("withdraw fees --en 2 --fr 2").starts_with("Withdrew fees (en 2 = fr 2).\n")
+    expect both("withdraw fees --en 2 --fr 2")
+      == "Withdrew fees (en 2 = fr 2).\nfees will go back to en 1 = fr 1.\n"
     expect live_files() == before and not both("status").contains("stopped")
 
     expect both(each("publish", "publish --accept-loss")).starts_with("Edition 2 is now live")
@@ -1209,7 +1210,7 @@ test "a retired entry stays out of editions until it's reinstated" with scenario
   with_workspace(() => {
     _ = publish_raised_fee()
     before = live_files()
-    expect both("retire apply").starts_with("Retired apply.\n")
+    expect both("retire apply") == "Retired apply.\napply will be left out.\n"
     expect live_files() == before and not both("status").contains("stopped")
     _ = both(each("publish", "publish --accept-loss"))
     expect live_files()["contents.txt"] == "fees en 2 = fr 2\n"
@@ -1250,5 +1251,107 @@ test "an entry that's only referred to can't be retired or reinstated" with scen
     if each(false, true) { plant(each(Stray.all), "drafts/section-late") }
     expect refusal("{each("retire", "reinstate")} late") == "late was never saved or approved"
     expect read_file(removals_file) is none
+  })
+}
+
+// Leaves four sections live. start refers to apply, and apply to fees and rebate. The French of
+// fees (en 2 = fr 2) is wrong.
+fn publish_manual() {
+  approve_both(
+    "apply",
+    1,
+    "Apply\n\nSee [[fees]] and [[rebate]].\n",
+    "Demande\n\nVoir [[fees]] et [[rebate]].\n",
+  )
+  approve_both("fees", 1, "Fees\n\nThe fee is $5.\n", "Droits\n\nLes droits sont de 5 $.\n")
+  approve_both("fees", 2, "Fees\n\nThe fee is $9.\n", "Droits\n\nLes droits sont fixés à 5 $.\n")
+  approve_both("rebate", 1, "Rebate\n\nYou get $2 back.\n", "Remise\n\nOn vous remet 2 $.\n")
+  approve_both(
+    "start",
+    1,
+    "Start here\n\nFirst read [[apply]].\n",
+    "Pour commencer\n\nLisez [[apply]].\n",
+  )
+  expect both("publish") == """
+    Edition 1 is now live, with 4 sections and 0 terms in both languages.
+
+    No translations are outstanding.
+
+    """
+}
+
+test "a removal that changes other entries has to be accepted" with scenarios {
+  with_workspace(() => {
+    publish_manual()
+    (command, done) = each(
+      ("retire rebate", "Retired rebate.\n"),
+      ("withdraw rebate --en 1 --fr 1", "Withdrew rebate (en 1 = fr 1).\n"),
+    )
+    expect refusal(command)
+      == "other entries would change: apply would be left out, start would be left out. "
+        + "To go ahead, add `--accept-knock-on`"
+    expect read_file(removals_file) is none
+
+    expect both("{command} --accept-knock-on")
+      == "{done}apply will be left out.\nrebate will be left out.\nstart will be left out.\n"
+    expect both(command) == done
+  })
+}
+
+test "going back is a knock-on change too, even to other wording under the same numbers"
+    with scenarios {
+  with_workspace(() => {
+    approve_both("term:a", 1, "a", "a")
+    for name in ["10", "9", "held"] { approve_both(name, 1, "Old\n[[9]]", "Ancien\n[[9]]") }
+    approve_both("10", 2, "New\n[[term:a]]", "Nouveau\n[[term:a]]")
+    approve_both("held", 2, "New\n[[term:a]] [[unwritten]]", "Nouveau\n[[term:a]] [[unwritten]]")
+    for language in ["en", "fr"] {
+      write_file("guide/drafts/section-9/{language}-1.txt", "Edited\n[[term:a]]")
+    }
+
+    _ = both("approve 9 --en 1 --fr 1")
+    expect refusal("retire term:a")
+      .contains(": 9 would go back to en 1 = fr 1, 10 would go back to en 1 = fr 1. ")
+    expect both("retire term:a --accept-knock-on") == """
+      Retired term:a.
+      9 will go back to en 1 = fr 1.
+      10 will go back to en 1 = fr 1.
+      term:a will be left out.
+
+      """
+  })
+}
+
+test "knock-on changes can't be judged while another entry's approvals are damaged" with scenarios {
+  with_workspace(() => {
+    publish_manual()
+    write_file(fees_approvals, "damaged")
+    expect refusal("retire start") == "{fees_approvals} is damaged or was edited, so restore it"
+  })
+}
+
+test "withdrawing, retiring and reinstating are all or nothing, whatever fails" with scenarios {
+  set_time_limit(120s)
+  with_workspace(() => {
+    approve_both("fees", 1, "Fees", "Droits")
+    command = each("withdraw fees --en 1 --fr 1", "retire fees", "reinstate fees")
+    if command == "reinstate fees" { _ = both("retire fees") }
+    check_all_or_nothing("guide {command}")
+  })
+}
+
+test "a retirement takes turns with the commands that it affects" with scenarios {
+  set_time_limit(120s)
+  with_workspace(() => {
+    approve_both("fees", 1, "Fees", "Droits")
+    save_both("apply", "Apply\n[[fees]]", "Demande\n[[fees]]")
+    other = each(
+      "publish",
+      "withdraw fees --en 1 --fr 1",
+      "reinstate fees",
+      "approve fees --en 1 --fr 1",
+      "approve apply --en 1 --fr 1",
+    )
+    check_concurrent("guide retire fees", "guide {other}")
   })
 }

@@ -2,6 +2,7 @@
 import unicode
 import ./contents { Listing }
 import ./edition { Edition }
+import ./entry { Id }
 import ./holdups { HeldBack, Holdup, Need }
 import ./live { Published, Recovery, State }
 
@@ -37,6 +38,20 @@ pub fn losses(lost: [Listing]) -> Text {
   if lost.is_empty() { return "" }
   "\nPublishing is stopped, since these live pairs have lost their approval:\n"
     + lost.map(listing => "{listing}\n").join("")
+}
+
+// `later` is the edition that the approvals would give after a withdrawal or a retirement.
+pub fn changes(changed: [Id], later: Edition) -> Text {
+  changed.map(id => "{id} will {fate(id, later)}.\n").join("")
+}
+
+pub fn knock_on_refusal(others: [Id], later: Edition) -> Text {
+  named = others.map(id => "{id} would {fate(id, later)}").join(", ")
+  "other entries would change: {named}. To go ahead, add `--accept-knock-on`"
+}
+
+fn fate(id: Id, later: Edition) -> Text {
+  if later.pairs.get(id) is some(older) { "go back to {older}" } else { "be left out" }
 }
 
 pub fn held_back(held: [HeldBack], chosen: Edition) -> Text {
