@@ -1,7 +1,9 @@
 // Works out what isn't published, and which translations it's waiting for.
+import ./contents { Listing }
 import ./edition { Approved, Edition }
 import ./entry { Id, Language }
 import ./pair { Mismatch, Number, Pair, Revision }
+import ./removals { Removals }
 
 // An entry's latest revision in one language. It's malformed if it's garbled or doesn't parse.
 pub type Draft = absent | malformed(Number) | written(Revision)
@@ -15,6 +17,8 @@ pub type Need =
   | translate(from: Language, Number)
   | approve(english: Number, french: Number)
   | reconcile(english: Number, french: Number, Mismatch)  // As they stand, they can't be approved.
+  | replace(english: Number, french: Number)              // Their pair was withdrawn.
+  | unlink(retired: Id)
   | repair(Language, Number)
 
 // `words` and `entries` count the entries whose latest wording would still wait if this were the
@@ -31,9 +35,15 @@ pub fn held_back(approved: Approved, chosen: Edition) -> List<HeldBack> {
   held.sorted_by(item => item.id.sort_key())
 }
 
-// Lists every job, starting with the one that holds up the most words.
-pub fn rank(drafts: Map<Id, Latest>, approved: Approved, chosen: Edition) -> List<Holdup> {
-  pieces = unpublished(drafts, approved, chosen)
+// Lists every job, starting with the one that holds up the most words. `approved` has just the
+// pairs that remain.
+pub fn rank(
+  drafts: Map<Id, Latest>,
+  approved: Approved,
+  chosen: Edition,
+  removed: Removals,
+) -> List<Holdup> {
+  pieces = unpublished(drafts, approved, chosen, removed)
   routes = Routes(pieces, approved, chosen)
   var jobs = List<Job>(), holdups = List<Holdup>()
   for at, piece in pieces { jobs.push(Job { piece: at, need: piece.need else continue }) }
@@ -60,17 +70,24 @@ type Piece { id: Id, need: Need? = none, words: Int = 0, references: Set<Id> = S
 // A step to be taken, with its piece's position.
 type Job { piece: Int, need: Need }
 
-fn unpublished(drafts: Map<Id, Latest>, approved: Approved, chosen: Edition) -> List<Piece> {
+fn unpublished(
+  drafts: Map<Id, Latest>,
+  approved: Approved,
+  chosen: Edition,
+  removed: Removals,
+) -> List<Piece> {
   var pieces = Map<Id, Piece>(), mentioned = Set<Id>()
   for held in held_back(approved, chosen) {
     words = max(held.newest.english.wording.word_count(), held.newest.french.wording.word_count())
-    pieces[held.id] = Piece { id: held.id, words, references: held.newest.references() }
+    need = next_step(held.id, Latest {}, held.newest, removed)  // Its drafts may all be gone.
+    pieces[held.id] = Piece { id: held.id, need, words, references: held.newest.references() }
     mentioned.extend(held.missing)
   }
 
   for id, latest in drafts {
+    if removed.is_retired(id) { continue }
     newest = pair.newest(if approved.get(id) is some(found) { found[..] } else { [] })
-    need = next_step(latest, newest) else continue
+    need = next_step(id, latest, newest, removed) else continue
     edit piece = pieces.get_or_insert(id, Piece { id })
     piece.need = need
 
@@ -85,7 +102,14 @@ fn unpublished(drafts: Map<Id, Latest>, approved: Approved, chosen: Edition) -> 
     }
   }
 
-  mentioned.retain(id => not pieces.has(id) and not chosen.pairs.has(id))
+  // Each piece that refers to a retired entry has a step, which is taken to drop that reference.
+  for _, edit piece in pieces {
+    piece.references.retain(target => not removed.is_retired(target))
+  }
+
+  mentioned.retain(
+    id => not pieces.has(id) and not chosen.pairs.has(id) and not removed.is_retired(id)
+  )
   pieces.values() + mentioned.map(id => Piece { id, need: :write })
 }
 
@@ -195,7 +219,31 @@ spec fn is_settled(draft: Draft, paired: Revision?) -> Bool {
   }
 }
 
-fn next_step(latest: Latest, newest: read Pair?) -> Need? {
+fn next_step(id: Id, latest: Latest, newest: read Pair?, removed: Removals) -> Need? {
+  need = step_to_pair(latest, newest)
+  if need is some(:repair(_, _)) { return need }
+  retired = latest_references(latest, newest).filter(target => removed.is_retired(target))
+  if retired.min_by(target => target.sort_key()) is some(first) { return :unlink(first) }
+  if need is some(:approve(english, french))
+      and removed.is_withdrawn(Listing { id, english, french }) {
+    return :replace(english, french)
+  }
+
+  need
+}
+
+// Returns what the unpaired drafts refer to, or if there are none, what the newest pair does.
+fn latest_references(latest: Latest, newest: read Pair?) -> List<Id> {
+  match (ahead(latest.english, :en, newest), ahead(latest.french, :fr, newest)) {
+    (none, none) => newest?.references().keys() else []
+    (some(only), none) | (none, some(only)) => only.wording.references.keys()
+    (some(english), some(french)) =>
+      english.wording.references.keys() + french.wording.references.keys()
+  }
+}
+
+// The step that would bring the latest drafts into a pair, whatever they refer to.
+fn step_to_pair(latest: Latest, newest: read Pair?) -> Need? {
   // Editors are only told to approve the latest drafts, and only if those make a pair.
   claim if result is some(:approve(english_number, french_number)) {
     latest.english is :written(english)

@@ -1,6 +1,10 @@
 import ./helpers { id, revision }
 
-type Desk { drafts: Map<Id, Latest> = Map(), approved: Approved = Map() }
+type Desk {
+  drafts: Map<Id, Latest> = Map(),
+  approved: Approved = Map(),  // just the pairs that remain
+  removed: Removals = Removals(),
+}
 
 fn Desk.draft(self, entry: Id, language: Language) -> Draft {
   latest = @drafts.get(entry) else return :absent
@@ -41,10 +45,22 @@ fn Desk.approve_latest(edit self, entry: Id) {
 
 fn Desk.approve(edit self, name: Str, source: Str) {
   for language in Language.all { @save(name, language, source) }
-  @approve_latest(id(name))
+  if not @removed.is_retired(id(name)) { @approve_latest(id(name)) }
 }
 
-fn Desk.ranked(self) -> List<Holdup> { rank(@drafts, @approved, edition.assemble(@approved)) }
+fn Desk.withdraw_newest(edit self, name: Str) {
+  edit pairs = @approved.get(id(name)) else return
+  @removed = @removed.after(:withdraw(Listing.of(id(name), pairs.pop() else return)))
+}
+
+fn Desk.retire(edit self, name: Str) {
+  _ = @approved.swap_remove(id(name))
+  @removed = @removed.after(:retire(id(name)))
+}
+
+fn Desk.ranked(self) -> List<Holdup> {
+  rank(@drafts, @approved, edition.assemble(@approved), @removed)
+}
 
 fn holdup(name: Str, need: Need, words: Int, entries: Int) -> Holdup {
   Holdup { id: id(name), need, words, entries }
@@ -101,8 +117,53 @@ test "drafts that refer to different entries aren't listed as ready to approve" 
   expect desk.ranked() == [holdup("fees", :approve(1, 2), 2, 1)]
 }
 
+test "withdrawn numbers aren't listed as ready to approve" {
+  var desk = Desk {}
+  desk.approve("fees", "Fees")
+  desk.approve("fees", "Late fees")
+  desk.withdraw_newest("fees")
+  expect desk.ranked() == [holdup("fees", :replace(2, 2), 2, 1)]
+  desk.save("fees", :fr, "Droits de retard")
+  expect desk.ranked() == [holdup("fees", :approve(2, 3), 3, 1)]
+}
+
+test "a retired entry isn't listed, and its drafts ask for nothing" {
+  var desk = Desk {}
+  desk.approve("rebate", "Rebate\n[[forms]]")
+  desk.save("rebate", :en, "Rebate\n[[appeals]]")
+  desk.put(id("rebate"), :fr, :malformed(1))
+  desk.retire("rebate")
+  expect desk.ranked().is_empty()
+}
+
+test "an entry is asked to drop retired entries until its latest wording has none" {
+  var desk = Desk {}
+  for name in ["term:a", "2.10", "2.9"] { desk.retire(name) }
+  desk.approve("apply", "Apply\n[[term:a]] [[2.10]]")
+  if each(false, true) { desk.drafts = Map() }
+  expect desk.ranked() == [holdup("apply", :unlink(id("2.10")), 3, 1)]
+
+  // These two refer to different entries as well, which is the lesser problem.
+  desk.put(id("apply"), :en, :written(revision(2, "Apply\n[[term:a]]")))
+  desk.put(id("apply"), :fr, :written(revision(2, "Demande\n[[2.9]] [[2.10]]")))
+  expect desk.ranked() == [holdup("apply", :unlink(id("2.9")), 3, 1)]
+  desk.put(id("apply"), :fr, :malformed(2))
+  expect desk.ranked() == [holdup("apply", :repair(:fr, 2), 3, 1)]
+  desk.put(id("apply"), :fr, :absent)
+  desk.save("apply", :en, "Apply")
+  expect desk.ranked() == [holdup("apply", :translate(:en, 3), 3, 1)]
+}
+
 type Place = Int where 0 <= it < 5
-type Action = approve | save(Language) | edit_in_place(Language) | break_in_place(Language)
+
+type Action =
+  | approve
+  | save(Language)
+  | edit_in_place(Language)
+  | break_in_place(Language)
+  | withdraw
+  | retire
+
 data Step { entry: Place, targets: List<Place>, action: Action }
 
 fn links_to(targets: [Id]) -> Text { targets.map(target => " [[{target}]]").join("") }
@@ -122,6 +183,8 @@ fn desk_after(steps: [Step]) -> Desk {
       )
       :break_in_place(language) =>
         desk.put(id(name), language, :malformed(max(desk.number(id(name), language), 1)))
+      :withdraw => desk.withdraw_newest(name)
+      :retire => desk.retire(name)
     }
   }
 
@@ -131,6 +194,7 @@ fn desk_after(steps: [Step]) -> Desk {
 // Does just what the list says. It saves nothing that the step doesn't ask for.
 fn Desk.take_step(edit self, job: Holdup) {
   name = "{job.id}"
+  expect not @removed.is_retired(job.id)
   match job.need {
     :write => {
       expect Language.all.all(language => @draft(job.id, language) is :absent)
@@ -140,6 +204,17 @@ fn Desk.take_step(edit self, job: Holdup) {
       @save(name, from.other(), "Translated " + @named(job.id, from, number).wording.source)
     :approve(english, french) => {
       expect @number(job.id, :en) == english and @number(job.id, :fr) == french
+      expect not @removed.is_withdrawn(Listing { id: job.id, english, french })
+    }
+    :replace(english, french) => {
+      expect @removed.is_withdrawn(Listing { id: job.id, english, french })
+      @save(name, :fr, "Corrected " + @named(job.id, :fr, french).wording.source)
+    }
+    :unlink(retired) => {
+      targets = @latest_targets(job.id)
+      expect @removed.is_retired(retired) and targets.has(retired)
+      kept = links_to(targets.filter(target => not @removed.is_retired(target)))
+      for language in Language.all { @save(name, language, "Unlinked\n{kept}") }
     }
     :reconcile(english, french, mismatch) => {
       expect not (mismatch.only_english + mismatch.only_french).is_empty()
@@ -154,6 +229,19 @@ fn Desk.take_step(edit self, job: Holdup) {
   }
 
   @approve_latest(job.id)
+}
+
+// What the drafts that aren't in the newest pair refer to, or else what that pair does.
+fn Desk.latest_targets(self, entry: Id) -> List<Id> {
+  newest = (@approved.get(entry) else []).last()
+  var unpaired = List<Revision>()
+  for language in Language.all {
+    :written(draft) = @draft(entry, language) else continue
+    if newest?.side(language).wording.source != draft.wording.source { unpaired.push(draft) }
+  }
+
+  if unpaired.is_empty() and newest is some(paired) { return paired.references().keys() }
+  unpaired.flat_map(draft => draft.wording.references.keys())
 }
 
 // A mended draft gets the other language's references, or else those that were last approved.
@@ -181,6 +269,7 @@ test "no listed step is refused, and doing them all publishes every latest draft
   chosen = edition.assemble(desk.approved)
   expect desk.ranked().is_empty() and held_back(desk.approved, chosen).is_empty()
   for name, latest in desk.drafts {
+    if desk.removed.is_retired(name) { continue }
     expect latest.english is :written(english)
       and chosen.pairs[name].english.wording.source == english.wording.source
     expect latest.french is :written(french)
@@ -191,7 +280,7 @@ test "no listed step is refused, and doing them all publishes every latest draft
 // With one step for each entry, a job holds up just what's unpublished when all the others are
 // done.
 test "a job's count is what would still wait if only it were left" (all_steps: List<Step>) {
-  readable = all_steps.filter(step => step.action is not :break_in_place(_))
+  readable = all_steps.filter(step => step.action is :approve | :save(_) | :edit_in_place(_))
   steps = Map.of(readable, step => (step.entry, step)).values()
   for job in desk_after(steps).ranked() {
     var desk = desk_after(steps.filter_map(step => {
@@ -285,6 +374,19 @@ test "the counts are right for each way that an entry can have two pairs and a d
   desk.approve("b", "B\none two three [[a]]")
   if each(false, true) { desk.save("x", :en, "X") }
   desk.save("y", :en, each("Y", "Y\n[[x]]"))
+  desk.check_counts()
+}
+
+test "the counts are right for each way that two pairs and a draft can meet a removal" {
+  bodies = ["", "[[x]]", "[[gone]]", "[[x]] [[gone]]"]
+  var desk = Desk {}
+  desk.approve("a", "First\n{each(bodies)}")
+  desk.approve("a", "Second pair\n{each(bodies)}")
+  if each(false, true) { desk.withdraw_newest("a") }
+  if each(false, true) { desk.save("a", :fr, "Brouillon\n{each(bodies)}") }
+  desk.approve("b", "B\none two three [[a]]")
+  desk.approve("gone", "Gone\n[[y]]")
+  desk.retire("gone")
   desk.check_counts()
 }
 

@@ -258,9 +258,9 @@ fn was_ever_approved(space: Workspace, removed: Removals, listing: Listing) -> B
 }
 
 // Drafts are read only for this report, and so never before the link is flipped.
-fn backlog(space: Workspace, approved: Approved, chosen: Edition) -> Text {
-  ranked = holdups.rank(drafts.load_latest(space, approved), approved, chosen)
-  report.held_back(holdups.held_back(approved, chosen), chosen) + report.ranking(ranked)
+fn backlog(space: Workspace, approved: Approved, chosen: Edition, removed: Removals) -> Text {
+  ranked = holdups.rank(drafts.load_latest(space, approved), approved, chosen, removed)
+  report.held_back(holdups.held_back(approved, chosen), chosen, removed) + report.ranking(ranked)
 }
 
 fn publish(path: Path, accept_loss: Bool, edit output: Text) {
@@ -297,7 +297,7 @@ fn publish(path: Path, accept_loss: Bool, edit output: Text) {
 
   chosen = edition.assemble(approved)
   output.add(report.published(live.publish(space, chosen), chosen))
-  output.add(backlog(space, approved, chosen))
+  output.add(backlog(space, approved, chosen, removed))
 }
 
 fn recover(path: Path, edit output: Text) {
@@ -315,7 +315,7 @@ fn status(space: Workspace) -> Text {
   chosen = edition.assemble(approved)
   report.state(live.state(space, chosen), chosen)
     + report.losses(removed.lost(live.listed_pairs(space), approved))
-    + backlog(space, approved, chosen)
+    + backlog(space, approved, chosen, removed)
 }
 
 fn run(options: Options, edit output: Text) {

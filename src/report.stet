@@ -5,6 +5,7 @@ import ./edition { Edition }
 import ./entry { Id }
 import ./holdups { HeldBack, Holdup, Need }
 import ./live { Published, Recovery, State }
+import ./removals { Removals }
 
 pub fn recovery(outcome: Recovery) -> Text {
   match outcome {
@@ -54,11 +55,13 @@ fn fate(id: Id, later: Edition) -> Text {
   if later.pairs.get(id) is some(older) { "go back to {older}" } else { "be left out" }
 }
 
-pub fn held_back(held: [HeldBack], chosen: Edition) -> Text {
+pub fn held_back(held: [HeldBack], chosen: Edition, removed: Removals) -> Text {
   if held.is_empty() { return "" }
   var text = "\nHeld back:\n"
   for item in held {
-    missing = item.missing.map(id => "{id}").join(", ")
+    missing = item.missing
+      .map(id => if removed.is_retired(id) { "{id} (retired)" } else { "{id}" })
+      .join(", ")
     text.add("{item.id} ({item.newest}) waits for {missing}")
     if chosen.pairs.get(item.id) is some(older) { text.add("; {older} stands in") }
     text.add("\n")
@@ -84,6 +87,8 @@ fn next_step(need: Need) -> Text {
     :translate(from, number) => "translate {from.name} {number} into {from.other().title}"
     :approve(english, french) => "compare en {english} with fr {french}, and approve"
     :reconcile(english, french, mismatch) => "revise en {english} or fr {french}, since {mismatch}"
+    :replace(english, french) => "revise en {english} or fr {french}, since that pair was withdrawn"
+    :unlink(retired) => "revise it, since {retired} is retired"
     :repair(language, number) => "save {language.name} {number} again, since an edit broke it"
   }
 }
