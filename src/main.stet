@@ -6,6 +6,7 @@ import ./contents { Listing }
 import ./drafts
 import ./edition { Approved, Edition }
 import ./entry { Id, Language }
+import ./history
 import ./holdups
 import ./live
 import ./pair { Number, Pair, Revision }
@@ -25,6 +26,7 @@ type Command =
   | withdraw(entry: Text, Withdraw)  // take back every approval with two numbers
   | retire(entry: Text, Retire)      // leave a section or a term out of editions and the list
   | reinstate(entry: Text)           // undo a retirement
+  | history(entry: Text)             // list an entry's pairs, and change nothing
   | publish(Publish)                 // switch both languages to the newest pairs that are ready
   | recover                          // only finish or discard an interrupted publish
   | status                           // show what is live and what is waiting, and change nothing
@@ -241,6 +243,13 @@ fn reinstate(path: Path, id: Id) -> Text {
   "Reinstated {id}.\n"
 }
 
+fn show_history(space: Workspace, id: Id) -> Text {
+  removed = removal_file.load(space)
+  check_known(space, removed, id)
+  lines = history.of(id, approvals.load_if_any(space, id), removed, live.listed_pairs(space))
+  report.history_of(id, removed.is_retired(id), lines)
+}
+
 // Any trace of the entry will do, since its drafts or its approvals may have been deleted.
 fn check_known(space: Workspace, removed: Removals, id: Id) {
   is_known = not approvals.load_if_any(space, id).is_empty()
@@ -339,6 +348,7 @@ fn run(options: Options, edit output: Text) {
     :withdraw(name, flags) => output.add(withdraw(path, parse_id(name), flags))
     :retire(name, flags) => output.add(retire(path, parse_id(name), flags.accept_knock_on))
     :reinstate(name) => output.add(reinstate(path, parse_id(name)))
+    :history(name) => output.add(show_history(workspace.open_to_read(path), parse_id(name)))
     :publish(flags) => publish(path, flags.accept_loss, edit output)
     :recover => recover(path, edit output)
     :status => output.add(status(workspace.open_to_read(path)))

@@ -1119,6 +1119,7 @@ test "a damaged record of withdrawals stops the publish, and isn't overwritten" 
       "withdraw fees --en 1 --fr 1",
       "retire apply",
       "reinstate apply",
+      "history apply",
     ] {
       expect refusal(command, "Fees") == "{removals_file} is damaged or was edited, so restore it"
     }
@@ -1245,11 +1246,13 @@ test "an entry can be retired if there's any trace of it, and that can be repeat
   })
 }
 
-test "an entry that's only referred to can't be retired or reinstated" with scenarios {
+test "an entry that's only referred to can't be retired or reinstated, and has no history"
+    with scenarios {
   with_workspace(() => {
     approve_both("term:late", 1, "late\n[[late]]", "tardif\n[[late]]")
     if each(false, true) { plant(each(Stray.all), "drafts/section-late") }
-    expect refusal("{each("retire", "reinstate")} late") == "late was never saved or approved"
+    expect refusal("{each("retire", "reinstate", "history")} late")
+      == "late was never saved or approved"
     expect read_file(removals_file) is none
   })
 }
@@ -1353,5 +1356,81 @@ test "a retirement takes turns with the commands that it affects" with scenarios
       "approve apply --en 1 --fr 1",
     )
     check_concurrent("guide retire fees", "guide {other}")
+  })
+}
+
+test "a history lists each pair of numbers once, highest first" with scenarios {
+  with_workspace(() => {
+    approve_both("term:fees", 1, "fees", "droits")
+    for number in 1..=10 { _ = save_fees(:en, "Fees {number}") }
+    expect both("history fees") == "No pairs.\n"
+    _ = both("retire fees")
+    expect both("history fees") == "fees is retired.\nNo pairs.\n"
+    _ = both("reinstate fees")
+
+    for number in 1..=3 { _ = save_fees(:fr, "Droits {number}") }
+    for (english, french) in [(9, 1), (10, 1), (9, 3), (9, 1), (2, 2)] {
+      _ = both("approve fees --en {english} --fr {french}")
+    }
+
+    _ = both("publish")
+    for command in [
+      "withdraw term:fees --en 1 --fr 1",
+      "withdraw fees --en 9 --fr 3",
+      "retire fees",
+    ] {
+      _ = both(command)
+    }
+
+    expect both("history fees") == """
+      fees is retired.
+      en 10 = fr 1: approved
+      en 9 = fr 3: withdrawn, live
+      en 9 = fr 1: approved
+      en 2 = fr 2: approved
+
+      """
+    remove_file(fees_approvals)
+    expect both("history fees") == "fees is retired.\nen 9 = fr 3: withdrawn, live\n"
+  })
+}
+
+test "a wrong fee is withdrawn and a repealed section retired, and a backup undoes neither"
+    with scenarios {
+  with_workspace(() => {
+    publish_manual()
+    backups = [fees_approvals, "guide/approvals/section-rebate.json"].map(
+      path => (path, read_file(path) else panic("it was just approved"))
+    )
+    expect both("withdraw fees --en 2 --fr 2")
+      == "Withdrew fees (en 2 = fr 2).\nfees will go back to en 1 = fr 1.\n"
+    expect refusal("retire rebate").contains("start")
+    expect both("retire rebate --accept-knock-on")
+      == "Retired rebate.\napply will be left out.\nrebate will be left out.\nstart will be left out.\n"
+
+    for (path, text) in backups { write_file(path, text) }
+    expect both("publish") == """
+      Edition 2 is now live, with 1 section and 0 terms in both languages.
+
+      Held back:
+      apply (en 1 = fr 1) waits for rebate (retired)
+      start (en 1 = fr 1) waits for apply
+
+      Translations holding up the most material:
+      words  entries  id     next step
+         10        2  apply  revise it, since rebate is retired
+          7        1  fees   revise en 2 or fr 2, since that pair was withdrawn
+
+      """
+    expect both("history fees") == "en 2 = fr 2: withdrawn\nen 1 = fr 1: approved, live\n"
+    expect both("reinstate rebate") == "Reinstated rebate.\n"
+    expect both("status") == """
+      Edition 2 is out of date. Publishing would show 4 sections and 0 terms.
+
+      Translations holding up the most material:
+      words  entries  id    next step
+          7        1  fees  revise en 2 or fr 2, since that pair was withdrawn
+
+      """
   })
 }

@@ -3,6 +3,7 @@ import unicode
 import ./contents { Listing }
 import ./edition { Edition }
 import ./entry { Id }
+import ./history { Line }
 import ./holdups { HeldBack, Holdup, Need }
 import ./live { Published, Recovery, State }
 import ./removals { Removals }
@@ -53,6 +54,18 @@ pub fn knock_on_refusal(others: [Id], later: Edition) -> Text {
 
 fn fate(id: Id, later: Edition) -> Text {
   if later.pairs.get(id) is some(older) { "go back to {older}" } else { "be left out" }
+}
+
+pub fn history_of(id: Id, is_retired: Bool, lines: [Line]) -> Text {
+  var text = if is_retired { "{id} is retired.\n" } else { "" }
+  if lines.is_empty() { text.add("No pairs.\n") }
+  for line in lines {
+    text.add("en {line.listing.english} = fr {line.listing.french}: ")
+    text.add(if line.is_approved { "approved" } else { "withdrawn" })
+    text.add(if line.is_live { ", live\n" } else { "\n" })
+  }
+
+  text
 }
 
 pub fn held_back(held: [HeldBack], chosen: Edition, removed: Removals) -> Text {
