@@ -408,6 +408,9 @@ type Action =
   | approve(Place, english: Small, french: Small)
   | revise_and_approve(Place, target: Place?)
   | lose_approvals(count: Small)
+  | withdraw(Place, Small, accept_knock_on: Bool)
+  | retire(Place, accept_knock_on: Bool)
+  | reinstate(Place)
   | publish(accept_loss: Bool)
 
 type Actions = List<Action> where it.size <= 12
@@ -428,6 +431,24 @@ type Model {
   texts: Map<(Place, Language), List<ModelText>> = Map(),
   pairs: List<ModelPair> = [],
   live: List<ModelPair> = [],
+  ever_approved: List<ModelPair> = [],
+  taken_back: List<ModelPair> = [],  // each wording that was withdrawn, and not approved since
+  withdrawn: Set<(Place, (Int, Int))> = Set(),  // the same for each pair of numbers
+  ever_withdrawn: Set<(Place, (Int, Int))> = Set(),
+  retired: Set<Place> = Set(),
+}
+
+fn ModelPair.key(self) -> (Place, (Int, Int)) { (@entry, @numbers) }
+fn ModelPair.name(self) -> Text { "en {@numbers.0} = fr {@numbers.1}" }
+
+fn ModelPair.is_same(self, other: ModelPair) -> Bool {
+  @key() == other.key() and @english == other.english and @french == other.french
+}
+
+fn Model.remaining(self) -> List<ModelPair> {
+  @pairs.filter(
+    kept => not @retired.has(kept.entry) and not @taken_back.any(gone => gone.is_same(kept))
+  )
 }
 
 fn ModelText.source(self) -> Text {
@@ -446,18 +467,76 @@ fn Model.approve(edit self, entry: Place, english_number: Int, french_number: In
   command = "approve {entry} --en {english_number} --fr {french_number}"
   if @texts.get((entry, :en))?.get(english_number - 1) is some(english)
       and @texts.get((entry, :fr))?.get(french_number - 1) is some(french)
-      and english.target == french.target {
+      and english.target == french.target
+      and not @retired.has(entry) {
     backup = read_file("guide/approvals/section-{entry}.json")
     _ = both(command)
-    @pairs.push(ModelPair {
+    approved = ModelPair {
       entry,
       numbers: (english_number, french_number),
       english,
       french,
       backup,
-    })
+    }
+
+    @pairs.push(approved)
+    @ever_approved.push(approved)
+    @taken_back.retain(gone => not gone.is_same(approved))
+    _ = @withdrawn.swap_remove(approved.key())
   } else {
     _ = refusal(command)
+  }
+}
+
+fn Model.has_saved(self, entry: Place) -> Bool {
+  Language.all.any(language => @texts.has((entry, language)))
+}
+
+fn Model.withdraw(edit self, entry: Place, number: Int, accept_knock_on: Bool) {
+  command = "withdraw {entry} --en {number} --fr {number}"
+  key = (entry, (number, number))
+  if not @ever_withdrawn.has(key) and not (@pairs + @live).any(known => known.key() == key) {
+    expect refusal(command).ends_with("was never approved")
+    return
+  }
+
+  var later = copy self
+  later.taken_back.append(@ever_approved.filter(approved => approved.key() == key))
+  later.withdrawn.add(key)
+  later.ever_withdrawn.add(key)
+  @take_back(entry, command, accept_knock_on, later)
+}
+
+fn Model.retire(edit self, entry: Place, accept_knock_on: Bool) {
+  var later = copy self
+  later.retired.add(entry)
+  @take_back(entry, "retire {entry}", accept_knock_on, later)
+}
+
+// The model becomes `later`, unless the command has to be refused.
+fn Model.take_back(edit self, entry: Place, command: Str, accept_knock_on: Bool, later: Model) {
+  var lines = "", others = List<Place>()
+  for other in 0..3 {
+    was = @edition().get(other) else continue
+    now = later.edition().get(other)
+    if now is some(shown) and shown.is_same(was) { continue }
+    lines.add(
+      if now is some(older) {
+        "{other} will go back to {older.name()}.\n"
+      } else {
+        "{other} will be left out.\n"
+      }
+    )
+    if other != entry { others.push(other) }
+  }
+
+  if accept_knock_on or others.is_empty() {
+    said = both(if accept_knock_on { "{command} --accept-knock-on" } else { command })
+    expect said.cut('\n').1 == lines
+    self = later
+  } else {
+    message = refusal(command)
+    expect [0, 1, 2].all(other => message.contains(" {other} would ") == others.has(other))
   }
 }
 
@@ -470,17 +549,16 @@ fn Model.lose_last_approval(edit self) {
 // Lists the live pairs that have lost their approval, as the program should name them.
 fn Model.lost(self) -> List<Text> {
   @live
-    .filter(
-      shown => not @pairs.any(kept => kept.entry == shown.entry and kept.numbers == shown.numbers)
-    )
+    .filter(shown => not @retired.has(shown.entry) and not @withdrawn.has(shown.key()))
+    .filter(shown => not @remaining().any(kept => kept.key() == shown.key()))
     .map(shown => "{shown.entry} (en {shown.numbers.0} = fr {shown.numbers.1})")
 }
 
 // Each round strikes out the entries that refer to a missing one. By the fourth, none is left.
 fn Model.edition(self) -> Map<Place, ModelPair> {
-  var chosen = Map.of(@pairs, approved => (approved.entry, approved))
+  var chosen = Map.of(@remaining(), approved => (approved.entry, approved))
   for _ in 0..4 {
-    usable = @pairs.filter(
+    usable = @remaining().filter(
       approved => approved.english.target is none
         or chosen.keys().any(entry => entry == approved.english.target)
     )
@@ -513,10 +591,7 @@ fn ModelPair.title(self, language: Language) -> Str {
   if language is :en { @english.title } else { @french.title }
 }
 
-test "readers get just what a plain list of approvals says, and only at a publish" (
-  actions: Actions,
-) with scenarios {
-  set_time_limit(120s)
+fn check_against_model(actions: [Action]) {
   with_workspace(() => {
     var model = Model {}, published = live_files()
     for step, action in actions + [:publish(false)] {
@@ -539,6 +614,14 @@ test "readers get just what a plain list of approvals says, and only at a publis
           model.approve(entry, english, french)
         }
         :lose_approvals(count) => for _ in 0..count { model.lose_last_approval() }
+        :retire(entry, _) | :reinstate(entry) if not model.has_saved(entry) =>
+          _ = refusal("{if action is :reinstate(_) { "reinstate" } else { "retire" }} {entry}")
+        :withdraw(entry, number, accept_knock_on) => model.withdraw(entry, number, accept_knock_on)
+        :retire(entry, accept_knock_on) => model.retire(entry, accept_knock_on)
+        :reinstate(entry) => {
+          _ = both("reinstate {entry}")
+          _ = model.retired.swap_remove(entry)
+        }
         :publish(false) if not model.lost().is_empty() => {
           editions = names_in("guide/editions")
           message = refusal("publish")
@@ -559,6 +642,29 @@ test "readers get just what a plain list of approvals says, and only at a publis
       expect live_files() == published
     }
   })
+}
+
+test "readers get just what a plain list of approvals says, and only at a publish" (
+  actions: Actions,
+) with scenarios {
+  set_time_limit(120s)
+  check_against_model(actions)
+}
+
+// A run that starts from nothing seldom has much to withdraw, or anything that refers to it.
+test "the same holds for a run that starts from live entries that refer to each other" (
+  actions: Actions,
+) with scenarios {
+  set_time_limit(120s)
+  start: List<Action> = [
+    :revise_and_approve(0, none),
+    :revise_and_approve(1, none),
+    :revise_and_approve(2, 1),
+    :revise_and_approve(1, 0),
+    :revise_and_approve(0, 2),
+    :publish(false),
+  ]
+  check_against_model(start + actions)
 }
 
 test "recovery doesn't replace something else that's named live either" with scenarios {
