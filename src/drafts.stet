@@ -59,6 +59,15 @@ pub fn save(
     }
   }
 
+  // The same goes for a withdrawn one, even if its approval is gone too.
+  claim if succeeds {
+    every listing, _ in removed.withdrawals {
+      listing.id != id
+        or listing.number(language) < result.number
+        or (listing.number(language) == result.number and not result.is_new)
+    }
+  }
+
   space.folder.make_folders(folder_of(id))
   var highest = max(pair.highest_number(pairs, language), removed.highest_number(id, language))
   if latest_number(space, id, language) is some(latest) and latest >= highest {

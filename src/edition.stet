@@ -44,6 +44,10 @@ pub fn assemble(approved: Approved) -> Edition {
     }
   }
 
+  claim every id, chosen in result.pairs {
+    approved.has(id) and any candidate in approved[id] { identical(candidate, chosen) }
+  }
+
   // No entry is left out if there's any way to publish it.
   claim every entries: Set<Id> {
     if could_go_live(approved, entries) {
@@ -76,8 +80,18 @@ pub fn assemble(approved: Approved) -> Edition {
 
 // Returns the entries that the two editions don't show alike, in the order of their lists of pairs.
 pub fn differences(first: Edition, second: Edition) -> List<Id> {
+  claim every id: Id {
+    result.has(id) == (first.pairs.get(id) != second.pairs.get(id))
+  }
+
   ids = first.pairs.keys() + second.pairs.keys().filter(id => not first.pairs.has(id))
-  ids.filter(id => first.pairs.get(id) != second.pairs.get(id)).sorted_by(id => id.sort_key())
+  prove every id: Id { ids.has(id) == (first.pairs.has(id) or second.pairs.has(id)) }
+  changed = ids.filter(id => first.pairs.get(id) != second.pairs.get(id))
+  prove every id: Id {
+    changed.has(id) == (first.pairs.get(id) != second.pairs.get(id))
+  }
+
+  changed.sorted_by(id => id.sort_key())
 }
 
 fn best_choice(pairs: [Pair], ready: Set<Id>) -> Pair {

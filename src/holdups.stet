@@ -220,6 +220,19 @@ spec fn is_settled(draft: Draft, paired: Revision?) -> Bool {
 }
 
 fn next_step(id: Id, latest: Latest, newest: read Pair?, removed: Removals) -> Need? {
+  // An approval is only asked for where `step_to_pair` does, and never for withdrawn numbers.
+  claim if result is some(:approve(english, french)) {
+    step_to_pair(latest, newest) == result
+      and not removed.is_withdrawn(Listing { id, english, french })
+  }
+
+  // No step is dropped, and the only one that's added is to drop a reference to a retired entry.
+  claim if result is some(:unlink(target)) {
+    removed.is_retired(target)
+  } else {
+    (result is none) == (step_to_pair(latest, newest) is none)
+  }
+
   need = step_to_pair(latest, newest)
   if need is some(:repair(_, _)) { return need }
   retired = latest_references(latest, newest).filter(target => removed.is_retired(target))

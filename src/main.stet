@@ -91,7 +91,7 @@ claim before io.Folder.remove(_, path, _) { path == "next" }
 claim before io.Folder.remove_tree(_, path, _) { path == "editions/staging" }
 
 claim before io.Folder.save(_, path, _, _, _) {
-  path.starts_with("editions/staging/") or path.starts_with("approvals/")
+  path.starts_with("editions/staging/") or path.starts_with("approvals/") or path == "removals.json"
 }
 
 // A revision is only saved for the entry and the language that the editor named.
@@ -101,9 +101,9 @@ claim before drafts.save(_, id, language, _, _, _) {
   }
 }
 
-// It's numbered with that entry's approvals in view.
-claim before drafts.save(_, id, _, _, pairs, _) {
-  any approvals.load_if_any(_, entry) returned recorded {
+// It's numbered with that entry's approvals and withdrawals in view.
+claim before drafts.save(_, id, _, _, pairs, removed) {
+  was_loaded(removed) and any approvals.load_if_any(_, entry) returned recorded {
     entry == id and identical(recorded, pairs)
   }
 }
@@ -125,15 +125,51 @@ claim before approvals.add(_, _, approved) {
   is_legible(approved.english.wording.source) and is_legible(approved.french.wording.source)
 }
 
-// What's published is assembled from the recorded approvals and nothing else, once they're durable.
+// The record of removals only changes at an editor's word, and in just the way that they named.
+claim before removal_file.save(_, removed, change) {
+  was_loaded(removed)
+    and any cli.read<Options>(_, _, _, _, _) returned options { asks_for(options.command, change) }
+}
+
+// A wording is only let in again once its approval is recorded.
+claim before removal_file.save(_, _, change) {
+  if change is :approve(id, approved) {
+    any approvals.add(_, entry, added) returned _ { entry == id and identical(added, approved) }
+  }
+}
+
+// Nothing is approved for a retired entry.
+claim before approvals.add(_, id, _) {
+  any removal_file.load(_) returned removed { not removed.is_retired(id) }
+}
+
+// Withdrawing or retiring changes no other entry, unless the command line accepts that.
+claim before removal_file.save(_, removed, change) {
+  any cli.read<Options>(_, _, _, _, _) returned options {
+    match options.command {
+      :withdraw(name, flags) => flags.accept_knock_on or spares_others(name, removed, change)
+      :retire(name, flags) => flags.accept_knock_on or spares_others(name, removed, change)
+      else => true
+    }
+  }
+}
+
+// What's published is assembled from the recorded approvals that remain and nothing else, once both
+// records are durable.
 claim before live.publish(_, chosen) {
   live.recover returned _
     and approvals.make_durable returned _
-    and any approvals.load_all(_) returned recorded {
-      any edition.assemble(approved) returned assembled {
-        identical(approved, recorded) and identical(assembled, chosen)
-      }
+    and removal_file.make_durable returned _
+    and any removal_file.load(_) returned removed { was_assembled(chosen, removed) }
+}
+
+// No edition is staged with a retired entry or a withdrawn wording, whatever the command line says.
+claim before live.publish(_, chosen) {
+  any removal_file.load(_) returned removed {
+    every id, shown in chosen.pairs {
+      not removed.is_retired(id) and not removals.is_barred(removed, id, shown)
     }
+  }
 }
 
 // Nothing is staged while a live pair's approval is lost, unless the command line accepts that.
@@ -145,9 +181,50 @@ claim before live.publish(_, _) {
 
 spec fn found_nothing_lost() -> Bool {
   any live.listed_pairs(_) returned listed {
-    every approvals.load_all(_) returned recorded {
-      every listing in listed { contents.is_approved(listing, recorded) }
+    every removals.Removals.remaining(removed, _) returned approved {
+      every listing in listed { removals.is_accounted_for(listing, approved, removed) }
     }
+  }
+}
+
+spec fn was_loaded(removed: Removals) -> Bool {
+  any removal_file.load(_) returned loaded { identical(loaded, removed) }
+}
+
+// Whether this edition was assembled from what these removals leave of the recorded approvals.
+spec fn was_assembled(chosen: Edition, removed: Removals) -> Bool {
+  any approvals.load_all(_) returned recorded {
+    any removals.Removals.remaining(applied, given) returned remaining {
+      identical(applied, removed)
+        and identical(given, recorded)
+        and any edition.assemble(approved) returned assembled {
+          identical(approved, remaining) and identical(assembled, chosen)
+        }
+    }
+  }
+}
+
+spec fn spares_others(name: Str, removed: Removals, change: Change) -> Bool {
+  any edition.assemble(_) returned earlier {
+    any edition.assemble(_) returned later {
+      was_assembled(earlier, removed)
+        and was_assembled(later, removed.after(change))
+        and every id: Id {
+          Id.parse(name) == id or earlier.pairs.get(id) == later.pairs.get(id)
+        }
+    }
+  }
+}
+
+spec fn asks_for(command: Command, change: Change) -> Bool {
+  match change {
+    :withdraw(listing) => command is :withdraw(name, numbers)
+      and Id.parse(name) == listing.id
+      and numbers.english == listing.english
+      and numbers.french == listing.french
+    :approve(id, _) => command is :approve(name, _) and Id.parse(name) == id
+    :retire(id) => command is :retire(name, _) and Id.parse(name) == id
+    :reinstate(id) => command is :reinstate(name) and Id.parse(name) == id
   }
 }
 
@@ -172,7 +249,7 @@ fn save(path: Path, id: Id, language: Language, file: cli.FileOrDash) -> Text {
 }
 
 fn approve(path: Path, id: Id, numbers: Approve) -> Text {
-  claim if succeeds { approvals.add returned _ }
+  claim if succeeds { approvals.add returned _ and removal_file.save returned _ }
 
   space = workspace.open_to_edit(path)
   removed = removal_file.load(space)
@@ -332,11 +409,21 @@ fn run(options: Options, edit output: Text) {
   claim if options.command is not :publish(_) { live.publish never called }
   claim if options.command is not :publish(_) | :recover { live.recover never called }
 
-  // `status` changes nothing.
-  claim if options.command is :status {
+  // A withdrawal, a retirement or a reinstatement is one change to one file, and only succeeds once
+  // that's made.
+  claim if options.command is :withdraw(_, _) | :retire(_, _) | :reinstate(_) {
+    removal_file.save.calls.size <= 1
+      and drafts.save never called
+      and approvals.add never called
+      and if succeeds { removal_file.save returned _ }
+  }
+
+  // `status` and `history` change nothing.
+  claim if options.command is :status | :history(_) {
     workspace.create never called
       and drafts.save never called
       and approvals.add never called
+      and removal_file.save never called
       and io.Folder.open_to_edit never called
   }
 
