@@ -33,6 +33,17 @@ assert len(os.listdir("guide/live/en")) == SECTIONS + 2
 assert sorted(os.listdir("guide/live/en")) == sorted(os.listdir("guide/live/fr"))
 assert timed_publish()[0].startswith("Edition 2 is still current")
 
+# Taking the term back takes the whole chain with it, and both answers have to name each section.
+chain = [str(index) for index in range(SECTIONS)]
+for removal in [("retire", "term:last"), ("withdraw", "term:last", "--en", "1", "--fr", "1")]:
+    refused = subprocess.run(command(*removal), capture_output=True, text=True)
+    assert (refused.returncode, refused.stdout) == (1, "")
+    assert ", ".join(f"{name} would be left out" for name in chain) in refused.stderr
+lines = both("retire", "term:last", "--accept-knock-on").splitlines()
+assert lines[1:] == [f"{name} will be left out." for name in [*chain, "term:last"]]
+assert both("status").splitlines()[-1].split()[:4] == [str(SECTIONS * 300), str(SECTIONS), chain[-1], "revise"]
+both("reinstate", "term:last")
+
 # However many approvals are lost, the refusal has to name each one.
 for index in range(SECTIONS):
     os.remove(f"guide/approvals/section-{index}.json")
