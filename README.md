@@ -43,6 +43,10 @@ Now open guide/live/en/index.html or guide/live/fr/index.html. Point a web serve
 | `init` | Makes a workspace in a new or empty folder. |
 | `save ID en\|fr FILE` | Saves the next revision, and prints its number. `-` is standard input. |
 | `approve ID --en N --fr N` | Records two revisions as equivalent. They have to refer to the same sections and terms. |
+| `withdraw ID --en N --fr N` | Takes back every approval with those numbers. |
+| `retire ID` | Leaves an entry out of editions and the list. It can still be saved, but not approved. |
+| `reinstate ID` | Undoes `retire`. Withdrawn pairs stay withdrawn. |
+| `history ID` | Lists an entry's pairs as approved or withdrawn, and marks the live one. It changes nothing. |
 | `publish` | Recovers from any crash, switches both editions live if they'd change, and lists what's waiting. It refuses while a live pair has lost its approval. |
 | `publish --accept-loss` | Does the same, but goes by the approvals that are left. |
 | `recover` | Finishes or discards an interrupted publish, and lists what's waiting. |
@@ -63,15 +67,34 @@ A revision is UTF-8 text, with Unix or Windows line ends. Text with a NUL, or wi
 ```text
 drafts/section-fees/en-1.txt   every revision, as a read-only file
 approvals/section-fees.json    every approved pair, with its own copy of the wording
+removals.json                  every withdrawal and retirement, once there is one
 editions/2/                    en/, fr/, and contents.txt, which lists the pairs
 live -> editions/2             the one link that's flipped
 ```
 
 An edition is written to editions/staging, synced, and only then given its number. After a crash, one that got its number is finished, and any other is discarded. A program that reads many pages, as a mirror does, should follow `live` once. Old editions are kept for such readers, and you may delete them.
 
+## Withdrawing and retiring
+
+Neither one publishes, so run `publish` afterwards. Each says which entries that will change:
+
+```text
+$ both guide withdraw fees --en 2 --fr 2
+Withdrew fees (en 2 = fr 2).
+fees will go back to en 1 = fr 1.
+```
+
+If any other entry would be left out or go back to an older pair, the command names each one, records nothing and exits with 1, unless you add `--accept-knock-on`. An entry that keeps its pair doesn't count as changed, though its links show the titles that their targets then have.
+
+Withdrawn numbers are never given out again. Approving them again brings back only the wording that's approved then. The list asks for a revision in place of that approval, and asks whatever refers to a retired entry to drop the reference.
+
+Restoring or deleting files in approvals/ undoes no withdrawal or retirement, and nothing is published while removals.json is damaged. There are two limits:
+- Recovery finishes an interrupted publish just as it was staged, even with a pair that was withdrawn since, or an entry that was retired since. `status` doesn't look ahead to that edition. `publish` goes straight on to replace it, but after `recover` it stays live until you publish.
+- Deleting removals.json, or restoring an older copy of it, undoes what it recorded, and that isn't noticed. So back it up with the rest.
+
 ## Lost approvals
 
-The live pairs are those that live/contents.txt lists. One has lost its approval if its entry has no approved pair with those two numbers, as when a file in approvals/ was deleted or restored from an older backup. That holds even if the entry has a newer pair. `publish` then recovers from any crash, but stages nothing, names those pairs and exits with 1. `status` and `recover` list them too, and `save` and `approve` work as usual. To go on, restore the file, approve the pair again, or use `publish --accept-loss`, which may put older wording back or take entries down. A damaged file in approvals/ stops that too.
+The live pairs are those that live/contents.txt lists. One has lost its approval if its entry has no approved pair with those two numbers, as when a file in approvals/ was deleted or restored from an older backup. That holds even if the entry has a newer pair, but not if the pair is withdrawn or its entry is retired. `publish` then recovers from any crash, but stages nothing, names those pairs and exits with 1. `status` and `recover` list them too, and `save` and `approve` work as usual. To go on, restore the file, approve the pair again, or use `publish --accept-loss`, which may put older wording back or take entries down. A damaged file in approvals/ stops that too.
 
 The check has two limits. Pairs are told apart by their numbers alone, so an approval of other wording under the same numbers passes for the live one. And the loss of a pair that isn't live goes unnoticed.
 
@@ -81,13 +104,20 @@ The proofs follow a wording from `approve` to the files that are staged. They ta
 
 **Saving and approving**
 - No command replaces or removes a draft. A save that succeeds has synced that very text, under the number that it returns, for the entry and the language that the command line named.
-- A new revision is numbered above every approved one in its language, even if their files are gone.
+- A new revision is numbered above every one in its language that has a recorded approval or withdrawal, even if their drafts are gone.
 - A pair is only recorded by `approve`, and holds the English and French revisions that the command line named, as they were read then.
 - A new approval keeps all of the entry's earlier ones, in order, and adds nothing else. If the saved file is accepted, it reads back as the same numbers and text. That it's accepted is only tested.
 - Garbled text is never saved or approved, and no other text is taken for garbled. That a garbled pair from an earlier version still reads, and how its drafts are listed, are only tested.
 
+**Withdrawing and retiring**
+- No edition is staged with an entry that removals.json has as retired, or a wording that it has as withdrawn, with or without `--accept-loss`. A file that can't be read or fails its check is never taken for an empty one.
+- That file only changes as the command line asked. A withdrawal covers every wording with its numbers, and only an approval of that very wording lets one in again. An entry is retired until it's reinstated, and nothing is approved for it meanwhile.
+- Without `--accept-knock-on`, nothing is withdrawn or retired unless every other entry would get the same pair as before. That's checked on every call, by assembling both editions.
+- `withdraw`, `retire` and `reinstate` replace that one file at most once, and only succeed once it's synced. If the file is accepted, it reads back as what was saved.
+- Only tested: that it's accepted and that damage is noticed, which entries and pairs these commands accept or refuse, that a repeat changes nothing, and all that they and `history` print.
+
 **Choosing an edition**
-- What's published is assembled from the recorded approvals alone, after they've been synced. No entry's file is skipped, and the wording is parsed from the approval's own copy.
+- What's published is assembled from the recorded approvals alone, less exactly those that are withdrawn or retired, after both records have been synced. Below, an entry's pairs are those that remain. No entry's file is skipped, and the wording is parsed from the approval's own copy.
 - Each entry in the edition is one of that entry's approved pairs.
 - Both sides of a pair refer to the same entries, and all of those are in the edition. An entry's references are exactly the links that were parsed from its text. The parsing is only tested.
 - Each entry has its newest pair whose references are all in the edition, and no entry is left out if there's any way to publish it.
@@ -99,20 +129,20 @@ The proofs follow a wording from `approve` to the files that are staged. They ta
 - The rest of the step from a layout to HTML is only tested.
 
 **Publishing and recovering**
-- Without `--accept-loss`, nothing is staged unless each pair in the live contents.txt, as it's read after recovery, is among its entry's approvals. No line that spells a pair is missed. A publish that's refused for a loss changes nothing after its recovery, and none is refused for a pair that's still approved.
+- Without `--accept-loss`, nothing is staged unless each pair in the live contents.txt, as it's read after recovery, is among its entry's remaining approvals, or is withdrawn or retired. No line that spells a pair is missed. A publish that's refused for a loss changes nothing after its recovery, and none is refused for a pair that's still approved, withdrawn or retired.
 - That contents.txt is written with the edition's pairs, and how a loss is reported, are only tested.
 - A publish stages all of the edition's files and no others. It goes no further if a write failed.
 - It then syncs them, makes the link `next`, renames the staging to an unused number, and renames `next` over `live`. Each step is durable before the following one.
 - No command removes `live` or moves it away. It's only ever replaced, by that one rename. Nothing is removed but `next` and the staging.
-- Only `publish` stages an edition, only it and `recover` flip the link, and `status` changes nothing. Opening the workspace to change it takes its lock exclusively. That the lock is held to the end is only tested.
+- Only `publish` stages an edition, only it and `recover` flip the link, and `status` and `history` change nothing. Opening the workspace to change it takes its lock exclusively. That the lock is held to the end is only tested.
 - Every publish recovers first. Recovery flips the link if `next` leads to an edition that exists, and otherwise removes `next` and then the staging. It never discards a staging that got its number.
 - A publish only finds the live edition current if it has read each of those files there, byte for byte. That it notices an extra file is only tested.
 - That these steps are enough, whenever a crash comes, is only tested.
 
 **The list**
-- The step chosen for an entry is only "approve" if its two latest drafts refer to the same entries, and its newest pair wouldn't outrank them. A step is chosen exactly if one of those drafts is neither in that pair nor older than it.
-- Finding those drafts and that pair, and listing the steps with their counts, are only tested. One test does each step just as it's listed. Others check a step's counts by doing all the other steps, and seeing what still isn't published.
+- The step chosen for an entry is only "approve" if its two latest drafts refer to the same entries, its newest pair wouldn't outrank them, and their numbers aren't withdrawn. An entry is only asked to drop a reference if its target is retired. Otherwise, a step is chosen exactly if one of those drafts is neither in that pair nor older than it.
+- Finding those drafts, that pair and the references to retired entries, leaving retired entries out, and listing the steps with their counts, are only tested. One test does each step just as it's listed. Others check a step's counts by doing all the other steps, and seeing what still isn't published.
 
-**Checked at run time:** each stored approval's checksum, and that its two sides still parse and match. That catches accidents, and not forgery.
+**Checked at run time:** the checksums of removals.json and of each stored approval, and that an approval's two sides still parse and match. That catches accidents, and not forgery.
 
-**Also only tested:** the names and numbers of draft files, the order of the contents, and that commands take turns. Saving, approving and publishing are tested on a simulated disk, with kills, power cuts, disk failures and other commands at the same time, and generated runs of commands are compared with a plain model. The built program is tested by killing it while a reader checks the live pages, and on 5,000 sections of 300 words, which it publishes in about a second. It's also timed on listing as many that all wait for translations, with several patterns of references.
+**Also only tested:** the names and numbers of draft files, the order of the contents, and that commands take turns. Saving, approving, withdrawing, retiring, reinstating and publishing are tested on a simulated disk, with kills, power cuts, disk failures and other commands at the same time, and generated runs of commands are compared with a plain model. The built program is tested by killing it while a reader checks the live pages, and on 5,000 sections of 300 words, which it publishes in about a second, and takes down by retiring one term. It's also timed on listing as many that all wait for translations, with several patterns of references.
