@@ -1,14 +1,14 @@
 # Notes
 
 ## Open questions about the spec
-- **Is it a knock-on change if only a link's words change?** A link shows its target's title, so withdrawing a pair that changed a title also changes the pages that link to it. That isn't counted: an entry changes only if it's left out or gets another pair, since those are the two changes that the commands report. The other reading is to ask for `--accept-knock-on` there too.
-- **Should a deleted removals.json stop a publish, as a damaged one does?** It doesn't, since an existing workspace has none either. So deleting that file, or restoring an older copy of it, undoes withdrawals and retirements.
+- **Should `publish --only` go ahead while another live entry is withdrawn or retired?** It refuses. Keeping that entry would break rule 11, and changing it would break rule 14. So an urgent change can have to wait for a plain `publish`. The other reading is to let rule 11 pass what readers already have.
+- **Should a pair that only `--only` made live count as lost?** It does, by rule 8. So if its approval goes missing, a plain `publish` refuses, where without `--only` the loss would have gone unnoticed. That's the one exception to rule 15, and `--accept-loss` gives the same pages either way.
 
 ## Rules that must always hold
 1. Every live section has an approved counterpart in the other language, at every moment.
 2. Every cross-reference leads to a live section or term, and to the same one in both editions.
 3. Wording that's edited after approval stays unpublished until it's paired again.
-4. Readers get the newest approved pair that can go out, among those that aren't withdrawn or retired, and nothing is held back without cause.
+4. A plain `publish` gives readers the newest approved pair that can go out, among those that aren't withdrawn or retired, and nothing is held back without cause.
 5. Whenever a publish crashes, readers have all of the old editions or all of the new, and the next run finishes or discards what was staged.
 6. No saved revision or approval is lost, even if editors work at once or the power fails.
 7. Each listed step can be done as it's written, and is only blamed for what can't go out without it.
@@ -18,6 +18,8 @@
 11. No edition is staged with a withdrawn pair until it's approved again, or with a retired entry until it's reinstated, even with `--accept-loss`, and whatever is restored or deleted in approvals/.
 12. Without `--accept-knock-on`, withdrawing or retiring changes what would be published for no other entry.
 13. After a crash, a `withdraw`, `retire` or `reinstate` has happened wholly or not at all, and one that reported success survives a power cut.
+14. `publish --only` changes no other entry's wording, apart from the title shown in links to the named one, and it adds or takes down no other entry.
+15. A plain `publish` gives readers the same pages as if `--only` had never been used.
 
 ## Other rules that a user would notice
 - Saving the same text as the latest revision adds no revision.
@@ -30,6 +32,8 @@
 - An entry counts as saved or approved if it has a revision's file or an approval, is live, or was ever withdrawn from or retired. So a live pair that has lost its approval can be withdrawn, and its entry retired. Until then, `history` leaves that pair out.
 - Reinstating an entry that isn't retired succeeds, and changes nothing. A retired entry's pairs can still be withdrawn.
 - An entry that's asked to drop its references to retired entries is still taken to need the others. So is one whose draft is broken.
+- A change in a link's words alone isn't a knock-on change.
+- A deleted removals.json doesn't stop a publish.
 - If removals.json is damaged, every command but `init` exits with 1, since even `save` needs the withdrawn numbers. `publish` and `recover` still finish or discard an interrupted publish first.
 - While an interrupted publish waits to be finished, `status` and `history` go by the edition that readers have. `recover` and `publish` check the one that they finish, so they may name other lost pairs.
 - Material is measured in words of unpublished wording. A revised entry counts whole, however little of it changed.
@@ -39,8 +43,12 @@
 - Entries that refer to each other go live together.
 - If a file in approvals/ is damaged, or a pair in it no longer matches its checksum, nothing is published, withdrawn or retired, every command on that entry is refused, and what's live stays.
 - Each pair has its own checksum, so reordering whole pairs in a file isn't noticed.
-- If the live edition's contents.txt is missing or isn't a plain file, or the edition's folder isn't a folder, nothing counts as lost. A line that isn't a pair, spelled as `both` writes one, is passed over. If the file can't be read, as when permission is denied, `status` and `recover` exit with 1, and a publish needs `--accept-loss`.
-- A publish replaces a live edition whose files were changed, added to or removed, or whose folder is no longer a folder.
+- If the live edition's contents.txt is missing or isn't a plain file, or the edition's folder isn't a folder, nothing counts as lost, and `publish --only` refuses. A line that isn't a pair, spelled as `both` writes one, is passed over. If the file can't be read, as when permission is denied, `status` and `recover` exit with 1, and a publish needs `--accept-loss`.
+- A plain publish replaces a live edition whose files were changed, added to or removed, or whose folder is no longer a folder.
+- `publish --only` tells which wording readers have from the live pages, since one pair of numbers can have several. If two approved wordings give the very same pages, the later one counts as live.
+- `publish --only` repairs the named entry's pages and the contents pages, and drops stray files. It refuses if another entry's page was changed or removed, or isn't in contents.txt.
+- `publish --only` never lets an older pair stand in. If the newest was withdrawn, it sends out the newest that remains, even if that's older than the live one.
+- `publish --only` says that an entry is already live even while other entries would stop a new edition, unless a record is damaged.
 - If `live` is anything but a link to an edition, it's left alone, and nothing is published or finished until it's moved away.
 - With nothing ready, a publish still makes an edition, whose two contents pages say that nothing has been published.
 - An entry's words are those of its longest unpublished wording in either language, among its latest drafts and its newest pair. Equal totals are ranked by the number of entries, and then by id.
