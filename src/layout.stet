@@ -122,26 +122,36 @@ pub fn page(chosen: Edition, address: Address) -> Page {
   }
 
   language = address.language
-  other = language.other()
-  var page = Page {
-    language,
-    title: labels(language).contents,
-    home: Link { to: Address { language, id: none }, label: labels(language).contents },
-    counterpart: Link { to: Address { ..address, language: other }, label: labels(other).own_name },
-    lines: [],
-    other_term: none,
+  if address.id is some(id) {
+    return entry_page(id, chosen.pairs[id], language, target => title_of(chosen, language, target))
   }
 
-  if address.id is some(id) {
-    text = chosen.pairs[id].side(language).wording
-    page.title = text.title
-    page.lines = text.blocks.map(block => line_of(chosen, language, block))
-    if id.kind is :term { page.other_term = title_of(chosen, other, id) }
-  } else {
-    page.lines = contents(chosen, language)
+  frame(address, labels(language).contents, contents(chosen, language))
+}
+
+// All that a page needs from the rest of its edition is the titles of the entries that it links to.
+pub fn entry_page(id: Id, approved: Pair, language: Language, titles: pure fn(Id) -> Text) -> Page {
+  text = approved.side(language).wording
+  lines = text.blocks.map(block => line_of(language, block, titles))
+  var page = frame(Address { language, id }, text.title, lines)
+  if id.kind is :term {
+    page.other_term = approved.side(language.other()).wording.title
   }
 
   page
+}
+
+fn frame(address: Address, title: Str, take lines: List<Line>) -> Page {
+  language = address.language
+  other = language.other()
+  Page {
+    language,
+    title,
+    home: Link { to: Address { language, id: none }, label: labels(language).contents },
+    counterpart: Link { to: Address { ..address, language: other }, label: labels(other).own_name },
+    lines,
+    other_term: none,
+  }
 }
 
 spec fn links_to(page: Page, target: Id) -> Bool {
@@ -173,14 +183,14 @@ fn title_of(chosen: Edition, language: Language, id: Id) -> Str {
   chosen.pairs[id].side(language).wording.title
 }
 
-fn link_to(chosen: Edition, language: Language, id: Id, label: Text?) -> Run {
-  :link(Link { to: Address { language, id }, label: label else title_of(chosen, language, id) })
+fn link_to(language: Language, id: Id, label: Str) -> Run {
+  :link(Link { to: Address { language, id }, label })
 }
 
-fn line_of(chosen: Edition, language: Language, block: Block) -> Line {
+fn line_of(language: Language, block: Block, titles: pure fn(Id) -> Text) -> Line {
   runs = block.spans.map(span => match span {
     :plain(text) => Run.plain(text)
-    :reference(target, label) => link_to(chosen, language, target, label)
+    :reference(target, label) => link_to(language, target, label else titles(target))
   })
 
   Line { style: if block.is_item { :item } else { :paragraph }, runs }
@@ -221,7 +231,7 @@ fn list(chosen: Edition, language: Language, heading: Str, ids: [Id]) -> List<Li
     invariant lines.size == at + 1
     invariant every done in 0..at { is_listing(chosen, language, lines[done + 1], ids[done]) }
 
-    lines.push(Line { style: :item, runs: [link_to(chosen, language, id, none)] })
+    lines.push(Line { style: :item, runs: [link_to(language, id, title_of(chosen, language, id))] })
   }
 
   lines

@@ -1,4 +1,5 @@
 // Turns an edition into two static sites, en/ and fr/, whose pages have the same names.
+import html
 import markup
 import ./contents
 import ./edition { Edition }
@@ -81,13 +82,22 @@ fn file_name(address: Address) -> Text {
 
 fn path_of(address: Address) -> Text { "{address.language.name}/{file_name(address)}" }
 
+// Returns none for any file but a page, such as an editor's backup.
+pub fn address_of(path: Str) -> Address? {
+  (folder, rest) = path.cut('/')
+  language = try Language.from_name(folder)
+  name = try (try rest).strip_suffix(".html")
+  if name == "index" { return Address { language, id: none } }
+  Address { language, id: try Id.from_slug(name) }
+}
+
 // No page can take another's place, whatever an entry is named.
 proof fn paths_differ(first: Address, second: Address) {
   claim first == second or path_of(first) != path_of(second)
 }
 
 // This is given no edition, so it can only show what the page holds.
-fn html_of(page: Page) -> Text {
+pub fn html_of(page: Page) -> Text {
   var content = List<Html>()
   for run in page.lines.chunks_by(line => line.style is :item) {
     lines = run.map(line => line_html(page.language, line))
@@ -98,7 +108,7 @@ fn html_of(page: Page) -> Text {
     content.push("<p>(<i lang=\"{page.language.other().name}\">{term}</i>)</p>\n")
   }
 
-  html: Html = """
+  document: Html = """
     <!doctype html>
     <html lang="{page.language.name}">
     <meta charset="utf-8">
@@ -114,7 +124,7 @@ fn html_of(page: Page) -> Text {
     </html>
 
     """
-  html.into_text()
+  document.into_text()
 }
 
 fn line_html(language: Language, line: Line) -> Html {
@@ -154,4 +164,18 @@ fn link_html(from: Language, link: Link) -> Html {
   if link.to.language == from { return "<a href=\"./{name}\">{link.label}</a>" }
   folder = link.to.language.name
   "<a href=\"../{folder}/{name}\" lang=\"{folder}\">{link.label}</a>"
+}
+
+// Reads a page's title back from its file.
+pub fn title_in(file: [u8]) -> Text? {
+  (title, _) = (try file.cut_bytes("<title>").1).cut_bytes("</title>")
+  html.unescape(try title.utf8())
+}
+
+// Reads back the title that a table of contents gives to each entry.
+pub fn titles_listed_in(file: [u8]) -> Map<Id, Text> {
+  Map.of_pairs(file.utf8_lossy().lines().filter_map(line => {
+    (slug, rest) = (try line.strip_prefix("<li><a href=\"./")).cut_text(".html\">")
+    (try Id.from_slug(slug), html.unescape(try (try rest).strip_suffix("</a></li>")))
+  }))
 }

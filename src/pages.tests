@@ -130,3 +130,31 @@ test "a page has all that its language's editor typed, in order, and nothing els
   expect between(files["fr/section-fees.html"], "<main>\n", "</main>")
     == ["<h1>Droits</h1>\n" + expected_html(passages, :fr)]
 }
+
+test "each page's file is known by its path, and no other file is" (
+  entry: Id?,
+  language: Language,
+) {
+  address = Address { language, id: entry }
+  expect address_of(path_of(address)) == address
+  for path in ["contents.txt", "de/index.html", "en/fees.html", "en/section-fees.html~", "en"] {
+    expect address_of(path) is none
+  }
+}
+
+fn check_title_reads_back(title: Str) {
+  files = files_of([("a.html", title, "Titre"), ("term:b", "b", "b")])
+  expect title_in(files["en/section-a.html.html"]) == title
+  expect titles_listed_in(files["en/index.html"])
+    == Map.of_pairs([(id("a.html"), Text(title)), (id("term:b"), Text("b"))])
+}
+
+test "a title reads back from its page and from the contents" (middle: Text) {
+  check_title_reads_back("({middle.replace("\n", "").replace("[", "").replace("]", "")})")
+}
+
+test "so does one that looks like markup, or has control characters" {
+  check_title_reads_back(`</title></a></li> &amp; &#39; &lt "x" 'y' .html">`)
+  check_title_reads_back("a\u{0}\r\t\u{7f}\u{80}\u{85}\u{9f}\u{a0}\u{2028}\u{feff}\u{ffff}z")
+  expect title_in("Free") is none
+}
