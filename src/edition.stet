@@ -15,6 +15,14 @@ pub type Edition { pub readonly pairs: Map<Id, Pair> }
     every target in chosen.french.wording.references { @pairs.has(target) }
   }
 
+pub fn Edition.new(take pairs: Map<Id, Pair>) -> Edition {
+  proved require every _, chosen in pairs {
+    every target in chosen.references() { pairs.has(target) }
+  }
+
+  Edition { pairs }
+}
+
 // Whether these entries could be published together: each has an approved pair that refers only to
 // entries among them.
 spec fn could_go_live(approved: Approved, entries: Set<Id>) -> Bool {

@@ -1,5 +1,8 @@
+import ./contents
 import ./entry { Id }
+import ./pages
 import ./pair { Number, Pair, Revision }
+import ./site { PageFiles, Site }
 import ./wording
 
 pub fn id(text: Str) -> Id { Id.parse(text) else panic("a test's id is valid") }
@@ -11,4 +14,14 @@ pub fn revision(number: Number, source: Str) -> Revision {
 // A pair whose two sides have the same text below their titles.
 pub fn pair_of(english: Number, french: Number, body: Str = "") -> Pair {
   Pair(revision(english, "Title\n{body}"), revision(french, "Titre\n{body}"))
+}
+
+// What readers have while these files are live.
+pub fn site_of(files: pages.Files) -> Site {
+  var found = PageFiles()
+  for path, text in files {
+    if pages.address_of(path) is some(address) { found[address] = copy text.bytes }
+  }
+
+  Site(contents.decode(files[contents.file_name]), found)
 }

@@ -1,21 +1,12 @@
 import ./contents
 import ./edition
-import ./helpers { id, pair_of, revision }
+import ./helpers { id, pair_of, revision, site_of }
 
 fn files_of(fees: Pair) -> pages.Files {
   var approved = edition.Approved()
   approved[id("fees")] = [fees]
   approved[id("term:child")] = [Pair(revision(1, "child & ward"), revision(1, "l'enfant"))]
   pages.render(edition.assemble(approved))
-}
-
-fn site_of(files: pages.Files) -> Site {
-  var found = PageFiles()
-  for path, text in files {
-    if pages.address_of(path) is some(address) { found[address] = copy text.bytes }
-  }
-
-  Site(contents.decode(files[contents.file_name]), found)
 }
 
 const texts: List<Text> = [
