@@ -8,6 +8,8 @@ pub type Obstacle =
   | cannot_keep(others: List<Id>)  // What readers have of these is none of their approved pairs.
   | waits_for(targets: List<Id>)   // The pair refers to these, which aren't live.
 
+pub fn newest_pair(id: Id, approved: Approved) -> read Pair? { pair.newest(try approved.get(id)) }
+
 // Returns the edition that has this pair for the entry, and every other entry as readers have it.
 pub fn edition_with(id: Id, newest: Pair, approved: Approved, shown: Site) -> Edition {
   var pairs = Map<Id, Pair>(), unknown = List<Id>()

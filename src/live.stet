@@ -14,6 +14,7 @@ import ./contents { Listing }
 import ./edition { Edition }
 import ./entry { Language }
 import ./pages { Files }
+import ./site { PageFiles }
 import ./workspace { Refusal, Workspace }
 
 const live_link = "live"
@@ -60,12 +61,36 @@ pub fn listed_pairs(space: Workspace) -> Set<Listing> {
 
   folder = space.folder
   number = linked_edition(folder, live_link) else return Set()
-  path = contents_of(number)
-  if folder.stat(path_of(number))?.kind != :folder or folder.stat(path)?.kind != :file {
-    return Set()
+  if not has_contents(folder, number) { return Set() }
+  contents.decode(folder.read(contents_of(number)))
+}
+
+fn has_contents(folder: io.Folder, number: Int) -> Bool {
+  folder.stat(path_of(number))?.kind == :folder and folder.stat(contents_of(number))?.kind == :file
+}
+
+// Returns the pages that readers have. A damaged edition is never taken for an empty one.
+pub fn page_files(space: Workspace) -> PageFiles {
+  claim never uses files except [files.read]
+
+  folder = space.folder
+  var found = PageFiles()
+  number = linked_edition(folder, live_link) else return found
+  if not has_contents(folder, number) {
+    fail Refusal {
+      message: "the live edition has lost its {contents.file_name}, so restore it, or else use a "
+        + "plain `publish`, which sends out all that's ready",
+    }
   }
 
-  contents.decode(folder.read(path))
+  top = path_of(number)
+  for item in folder.walk(top, _ => true) {
+    if item.stat.kind is :file and pages.address_of(item.name) is some(address) {
+      found[address] = folder.read("{top}/{item.name}")
+    }
+  }
+
+  found
 }
 
 // Whether a look for the edition's folder gave this answer.

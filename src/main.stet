@@ -1,6 +1,7 @@
 import cli
 import io
 import system
+import ./ahead
 import ./approvals
 import ./contents { Listing }
 import ./drafts
@@ -13,6 +14,7 @@ import ./pair { Number, Pair, Revision }
 import ./removal_file
 import ./removals { Change, Removals }
 import ./report
+import ./site { Site }
 import ./wording { is_legible }
 import ./workspace { Refusal, Workspace }
 
@@ -53,7 +55,10 @@ data Retire {
 
 data Publish {
   accept_loss: Bool,  // go by the approvals that are left, even if a live pair has lost its own
+  only: List<Text>,   // publish just this section or term, and keep the others as readers have them
 }
+  where only.size <= 1, "--only can't be given twice",
+    only.is_empty() or not accept_loss, "--only can't be given with --accept-loss"
 
 Options is cli.Cli { folder as "WORKSPACE", command as "COMMAND" }
 Save is cli.Cli { language as "LANGUAGE", file as "FILE" }
@@ -64,7 +69,7 @@ Withdraw is cli.Cli {
 }
 
 Retire is cli.Cli { accept_knock_on as "--accept-knock-on" }
-Publish is cli.Cli { accept_loss as "--accept-loss" }
+Publish is cli.Cli { accept_loss as "--accept-loss", only as "--only ID" }
 
 // Only the last eight of these change any file, and each of them has claims of its own.
 claim never uses files except [
@@ -386,6 +391,38 @@ fn publish(path: Path, accept_loss: Bool, edit output: Text) {
   output.add(backlog(space, approved, chosen, removed))
 }
 
+fn publish_only(path: Path, id: Id, edit output: Text) {
+  space = workspace.open_to_edit(path)
+  output.add(report.recovery(live.recover(space)))
+  said = send_ahead(space, id) catch Refusal(refusal) {
+    fail Refusal { message: "can't publish only {id}: {refusal.message}" }
+  }
+
+  output.add(said)
+}
+
+// Makes the entry's newest pair live, and changes no other entry. Call `live.recover` first.
+fn send_ahead(space: Workspace, id: Id) -> Text {
+  approvals.make_durable(space)
+  removal_file.make_durable(space)
+  removed = removal_file.load(space)
+  approved = removed.remaining(approvals.load_all(space))
+  shown = Site(live.listed_pairs(space), live.page_files(space))
+  newest = ahead.newest_pair(id, approved)
+  if newest is some(wanted) and shown.shows(id, wanted) {
+    return report.already_live(Listing.of(id, wanted))
+  }
+
+  lost = removed.lost(shown.listed, approved)
+  if not lost.is_empty() { fail Refusal { message: report.loss_refusal(lost) } }
+  wanted = newest else fail Refusal { message: report.no_pair_refusal(removed.is_retired(id)) }
+  chosen = ahead.edition_with(id, wanted, approved, shown) catch obstacle {
+    fail Refusal { message: report.obstacle_refusal(obstacle, shown.listed, removed) }
+  }
+
+  report.published_alone(live.publish(space, chosen), Listing.of(id, wanted))
+}
+
 fn recover(path: Path, edit output: Text) {
   space = workspace.open_to_edit(path)
   outcome = live.recover(space)
@@ -436,7 +473,11 @@ fn run(options: Options, edit output: Text) {
     :retire(name, flags) => output.add(retire(path, parse_id(name), flags.accept_knock_on))
     :reinstate(name) => output.add(reinstate(path, parse_id(name)))
     :history(name) => output.add(show_history(workspace.open_to_read(path), parse_id(name)))
-    :publish(flags) => publish(path, flags.accept_loss, edit output)
+    :publish(flags) => if flags.only.first() is some(name) {
+      publish_only(path, parse_id(name), edit output)
+    } else {
+      publish(path, flags.accept_loss, edit output)
+    }
     :recover => recover(path, edit output)
     :status => output.add(status(workspace.open_to_read(path)))
   }

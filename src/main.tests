@@ -1540,3 +1540,133 @@ test "a wrong fee is withdrawn and a repealed section retired, and a backup undo
       """
   })
 }
+
+// Leaves apply, fees and hours live, and apply refers to fees. Newer pairs of fees and hours are
+// approved, and so are rebate and term:child, which aren't live. late has only a draft.
+fn prepare_monday() {
+  approve_both("apply", 1, "Apply\n\nSee [[fees]].\n", "Demande\n\nVoir [[fees]].\n")
+  approve_both("fees", 1, "Fees\n\nThe fee is $5.\n", "Droits\n\nLes droits sont de 5 $.\n")
+  approve_both("hours", 1, "Hours\n\nWe open at 9.\n", "Heures\n\nNous ouvrons à 9 h.\n")
+  _ = both("save late en -", "Late\n\nPay $1 more.\n")
+  expect both("publish")
+    == "Edition 1 is now live, with 3 sections and 0 terms in both languages.\n{late_waits}"
+
+  approve_both(
+    "fees",
+    2,
+    "Fees for 2027\n\nThe fee is $9.\n",
+    "Droits pour 2027\n\nLes droits sont de 9 $.\n",
+  )
+  approve_both("hours", 2, "Hours\n\nWe open at 8.\n", "Heures\n\nNous ouvrons à 8 h.\n")
+  approve_both("rebate", 1, "Rebate\n\nYou get $2 back.\n", "Remise\n\nOn vous remet 2 $.\n")
+  approve_both(
+    "term:child",
+    1,
+    "child\n\nA person under 19.\n",
+    "enfant\n\nPersonne de moins de 19 ans.\n",
+  )
+}
+
+const late_waits = """
+
+  Translations holding up the most material:
+  words  entries  id    next step
+      4        1  late  translate en 1 into French
+
+  """
+
+// What readers should have once fees has gone ahead of the rest.
+fn with_new_fee(files: Map<Text, Text>) -> Map<Text, Text> {
+  Map.of_pairs(
+    files.map(
+      (path, text) => (
+        path,
+        text
+          .replace(">Fees<", ">Fees for 2027<")
+          .replace(">Droits<", ">Droits pour 2027<")
+          .replace("$5", "$9")
+          .replace("5 $", "9 $")
+          .replace("fees en 1 = fr 1", "fees en 2 = fr 2"),
+      )
+    )
+  )
+}
+
+test "a fee goes out today, and the rest on Monday" with scenarios {
+  with_workspace(() => {
+    prepare_monday()
+    before = live_files()
+    expect both("publish --only fees") == "Published fees (en 2 = fr 2) in edition 2.\n"
+    expect live_files() == with_new_fee(before)
+    expect both("publish --only fees") == "fees (en 2 = fr 2) is already live.\n"
+    expect both("publish --only term:child") == "Published term:child (en 1 = fr 1) in edition 3.\n"
+    expect refusal("publish --only late").contains("late")
+    expect both("history hours") == "en 2 = fr 2: approved\nen 1 = fr 1: approved, live\n"
+    expect both("status")
+      == "Edition 3 is out of date. Publishing would show 4 sections and 1 term.\n{late_waits}"
+    expect both("publish")
+      == "Edition 4 is now live, with 4 sections and 1 term in both languages.\n{late_waits}"
+  })
+}
+
+test "with nothing live, the one entry is the whole edition" with scenarios {
+  with_workspace(() => {
+    for name in ["fees", "hours"] {
+      approve_both(name, 1, "Title\n[[{name}]]", "Titre\n[[{name}]]")
+    }
+
+    expect both("publish --only fees") == "Published fees (en 1 = fr 1) in edition 1.\n"
+    expect live_files().size == 5 and live_files()["contents.txt"] == "fees en 1 = fr 1\n"
+  })
+}
+
+test "--only takes one id, and no --accept-loss" with scenarios {
+  with_workspace(() => {
+    approve_both("hours", 1, "Hours", "Heures")
+    for rest in ["hours --accept-loss", "hours --only fees", "hours --only hours", ""] {
+      outcome = run_command("guide publish --only {rest}")
+      expect outcome.exit_code == 2 and outcome.stdout == ""
+    }
+
+    expect refusal("publish --only ../hours").contains("isn't an id")
+    expect names_in("guide/editions") == ""
+    expect both("publish --help").contains("--only ID")
+  })
+}
+
+// Expects `publish --only` to leave everything as it is, and returns its reason.
+fn refusal_of_only(name: Str) -> Text {
+  (before, editions) = (live_files(), names_in("guide/editions"))
+  message = refusal("publish --only {name}")
+  expect live_files() == before and names_in("guide/editions") == editions
+  expect message.starts_with("can't publish only {name}: ")
+  message.trim_prefix("can't publish only {name}: ")
+}
+
+test "an entry needs an approved pair to go out" with scenarios {
+  with_workspace(() => {
+    prepare_monday()
+    _ = both("withdraw rebate --en 1 --fr 1")
+    for name in ["late", "unknown", "rebate"] {
+      expect refusal_of_only(name)
+        == "it has no approved pair, so approve an English and a French revision first"
+    }
+
+    _ = both("retire hours")
+    expect refusal_of_only("hours") == "it's retired, so reinstate it first"
+  })
+}
+
+test "a newest pair that refers to what isn't live is refused, and no older one stands in"
+    with scenarios {
+  with_workspace(() => {
+    prepare_monday()
+    approve_both("fees", 3, "Fees\n[[hours]] [[rebate]]", "Droits\n[[hours]] [[rebate]]")
+    expect refusal_of_only("fees")
+      == "its newest pair waits for rebate to be live. Publish each of those first, or approve a "
+        + "pair that doesn't refer to them. Entries that wait for each other need a plain `publish`"
+
+    _ = both("publish --only rebate")
+    expect both("publish --only fees") == "Published fees (en 3 = fr 3) in edition 3.\n"
+  })
+}

@@ -1,5 +1,6 @@
 // Words what the commands tell the editors.
 import unicode
+import ./ahead { Obstacle }
 import ./contents { Listing }
 import ./edition { Edition }
 import ./entry { Id }
@@ -19,6 +20,40 @@ pub fn recovery(outcome: Recovery) -> Text {
 pub fn published(outcome: Published, chosen: Edition) -> Text {
   state = if outcome.is_new { "is now live" } else { "is still current" }
   "Edition {outcome.number} {state}, with {size_of(chosen)} in both languages.\n"
+}
+
+pub fn published_alone(outcome: Published, listing: Listing) -> Text {
+  if not outcome.is_new { return already_live(listing) }
+  "Published {listing} in edition {outcome.number}.\n"
+}
+
+pub fn already_live(listing: Listing) -> Text { "{listing} is already live.\n" }
+
+pub fn no_pair_refusal(is_retired: Bool) -> Text {
+  if is_retired { return "it's retired, so reinstate it first" }
+  "it has no approved pair, so approve an English and a French revision first"
+}
+
+pub fn obstacle_refusal(obstacle: Obstacle, listed: Set<Listing>, removed: Removals) -> Text {
+  match obstacle {
+    :waits_for(targets) => "its newest pair waits for {names_of(targets, removed)} to be live. "
+      + "Publish each of those first, or approve a pair that doesn't refer to them. Entries that "
+      + "wait for each other need a plain `publish`"
+    :cannot_keep(others) => {
+      withdrawn =
+        Set.of(listed.keys().filter(shown => removed.is_withdrawn(shown)).map(shown => shown.id))
+      named = others.map(id => "{id} {why_not_kept(removed.is_retired(id), withdrawn.has(id))}")
+      "other entries can't stay as readers have them: {named.join(", ")}. For each, reinstate it, "
+        + "approve its live wording again or publish it first, or else use a plain `publish`, which "
+        + "sends out all that's ready"
+    }
+  }
+}
+
+table why_not_kept(is_retired: Bool, is_withdrawn: Bool) -> Str {
+  true  | _     => "is retired"
+  false | true  => "has had its live pair withdrawn"
+  false | false => "has live pages that match none of its approved pairs"
 }
 
 pub fn state(found: State, chosen: Edition) -> Text {
@@ -72,15 +107,16 @@ pub fn held_back(held: [HeldBack], chosen: Edition, removed: Removals) -> Text {
   if held.is_empty() { return "" }
   var text = "\nHeld back:\n"
   for item in held {
-    missing = item.missing
-      .map(id => if removed.is_retired(id) { "{id} (retired)" } else { "{id}" })
-      .join(", ")
-    text.add("{item.id} ({item.newest}) waits for {missing}")
+    text.add("{item.id} ({item.newest}) waits for {names_of(item.missing, removed)}")
     if chosen.pairs.get(item.id) is some(older) { text.add("; {older} stands in") }
     text.add("\n")
   }
 
   text
+}
+
+fn names_of(targets: [Id], removed: Removals) -> Text {
+  targets.map(id => if removed.is_retired(id) { "{id} (retired)" } else { "{id}" }).join(", ")
 }
 
 pub fn ranking(ranked: [Holdup]) -> Text {
