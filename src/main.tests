@@ -1670,3 +1670,184 @@ test "a newest pair that refers to what isn't live is refused, and no older one 
     expect both("publish --only fees") == "Published fees (en 3 = fr 3) in edition 3.\n"
   })
 }
+
+test "a wording that's approved again under the live numbers waits, unless it's the one named"
+    with scenarios {
+  with_workspace(() => {
+    prepare_monday()
+    before = live_files()
+    write_file("guide/drafts/section-apply/fr-1.txt", "Demande\n\nLisez [[fees]].\n")
+    _ = both("approve apply --en 1 --fr 1")
+    _ = both("publish --only fees")
+    expect live_files() == with_new_fee(before)
+
+    expect both("publish --only apply") == "Published apply (en 1 = fr 1) in edition 3.\n"
+    expect live_files()["fr/section-apply.html"].contains("Lisez")
+  })
+}
+
+test "one entry isn't published beside a live pair that was taken back" with scenarios {
+  with_workspace(() => {
+    prepare_monday()
+    _ = both("retire apply")
+    _ = both("withdraw hours --en 1 --fr 1")
+    expect refusal_of_only("fees")
+      == "other entries can't stay as readers have them: apply is retired, hours has had its live "
+        + "pair withdrawn. For each, reinstate it, approve its live wording again or publish it "
+        + "first, or else use a plain `publish`, which sends out all that's ready"
+
+    _ = both("reinstate apply")
+    _ = both(each("approve hours --en 1 --fr 1", "publish --only hours"))
+    expect both("publish --only fees").starts_with("Published fees")
+  })
+}
+
+test "nor beside a live wording whose numbers now stand for another" with scenarios {
+  with_workspace(() => {
+    prepare_monday()
+    if each(false, true) {
+      _ = both("withdraw hours --en 1 --fr 1")
+    } else {
+      remove_file("guide/approvals/section-hours.json")
+    }
+
+    write_file("guide/drafts/section-hours/en-1.txt", "Hours\n\nWe open at 10.\n")
+    _ = both("approve hours --en 1 --fr 1")
+    expect refusal_of_only("fees")
+      .contains(": hours has live pages that match none of its approved pairs. ")
+  })
+}
+
+test "an entry whose live pair is withdrawn goes back alone, even if that approval is gone"
+    with scenarios {
+  with_workspace(() => {
+    prepare_monday()
+    before = live_files()
+    _ = both("publish --only fees")
+    _ = both("withdraw fees --en 2 --fr 2")
+    if each(false, true) {
+      remove_file(fees_approvals)
+      _ = both("approve fees --en 1 --fr 1")
+    }
+
+    expect both("publish --only fees") == "Published fees (en 1 = fr 1) in edition 3.\n"
+    expect live_files() == before
+  })
+}
+
+test "a lost approval stops one entry's publish, whoever's it is" with scenarios {
+  with_workspace(() => {
+    prepare_monday()
+    name = each("fees", "hours")
+    remove_file("guide/approvals/section-{name}.json")
+    if each(false, true) { _ = both("approve {name} --en 2 --fr 2") }
+    expect refusal_of_only("fees")
+      .starts_with("these live pairs have lost their approval: {name} (en 1 = fr 1). ")
+    expect both("publish --only apply") == "apply (en 1 = fr 1) is already live.\n"
+  })
+}
+
+test "a damaged record stops one entry's publish" with scenarios {
+  with_workspace(() => {
+    prepare_monday()
+    path = each("guide/approvals/section-rebate.json", removals_file)
+    write_file(path, "damaged")
+    expect refusal_of_only("fees") == "{path} is damaged or was edited, so restore it"
+  })
+}
+
+test "a damaged live edition is repaired only where no other entry would change" with scenarios {
+  set_time_limit(120s)
+  with_workspace(() => {
+    prepare_monday()
+    before = live_files()
+    (place, reason) = each(
+      ("editions/1/en/section-fees.html", ""),
+      ("editions/1/fr/index.html", ""),
+      ("editions/1/en/notes.txt", ""),
+      ("editions/1/fr/section-hours.html", ": hours has live pages that match none"),
+      ("editions/1/fr", ": apply has live pages that match none"),
+      ("editions/1/contents.txt", "or else use a plain `publish`"),
+      ("editions/1", "the live edition has lost its contents.txt"),
+    )
+    if each(false, true) {
+      plant(each(Stray.file, :folder, :broken_link, :pipe), place)
+    } else {
+      main_host().run_function(() => io.Folder.open_to_edit("guide").remove_tree(place))
+    }
+
+    if reason.is_empty() {
+      _ = both("publish --only fees")
+      expect live_files() == with_new_fee(before)
+    } else {
+      expect refusal("publish --only fees").contains(reason)
+        and names_in("guide/editions").size <= 1
+    }
+  })
+}
+
+test "an entry that has pages isn't taken down because its line is missing" with scenarios {
+  with_workspace(() => {
+    prepare_monday()
+    write_file("guide/editions/1/contents.txt", "apply en 1 = fr 1\nfees en 1 = fr 1\n")
+    expect refusal_of_only("fees").contains(": hours has live pages")
+  })
+}
+
+test "one entry's publish recovers first, and goes on from what's then live" with scenarios {
+  with_workspace(() => {
+    prepare_monday()
+    before = live_files()
+    _ = both("publish")
+    after = live_files()
+    step = each(1, 2, 3)
+    rewind_to_step(step)
+    recovery = if step == 3 {
+      "Finished an interrupted publish of edition 2.\n"
+    } else {
+      "Discarded the staging of an interrupted publish.\n"
+    }
+
+    if each(false, true) {
+      outcome = run_command("guide publish --only late")
+      expect outcome.exit_code == 1 and outcome.stdout == recovery
+      expect live_files() == if step == 3 { after } else { before }
+    } else if step == 3 {
+      expect both("publish --only fees") == "{recovery}fees (en 2 = fr 2) is already live.\n"
+      expect live_files() == after
+    } else {
+      expect both("publish --only fees") == "{recovery}Published fees (en 2 = fr 2) in edition 2.\n"
+      expect live_files() == with_new_fee(before)
+    }
+  })
+}
+
+test "whatever fails, readers have the old edition or just the one entry's change" with scenarios {
+  set_time_limit(120s)
+  with_workspace(() => {
+    for name in ["fees", "hours"] { approve_both(name, 1, "Title\n$5", "Titre\n5 $") }
+    _ = both("publish")
+    for name in ["fees", "hours"] { approve_both(name, 2, "Title\n$9", "Titre\n9 $") }
+    before = live_files()
+    outcome = simulate(() => run_command("guide publish --only fees"))
+    after_crash = live_files()
+
+    _ = both("publish --only fees")
+    power_loss()
+    after = live_files()
+    expect after["contents.txt"] == "fees en 2 = fr 2\nhours en 1 = fr 1\n"
+    expect after_crash == before or after_crash == after
+    if outcome.exit_code == 0 { expect after_crash == after }
+  })
+}
+
+test "editors who each publish an entry at once undo none of the others" with scenarios {
+  with_workspace(() => {
+    prepare_monday()
+    names: List<Text> = ["fees", "rebate", "term:child"]
+    simulate(only: [], () => _ = tasks.map(names, name => both("publish --only {name}")))
+    expect live_files()["contents.txt"]
+      == "apply en 1 = fr 1\nfees en 2 = fr 2\nhours en 1 = fr 1\nrebate en 1 = fr 1\n"
+        + "term:child en 1 = fr 1\n"
+  })
+}
