@@ -412,6 +412,7 @@ type Action =
   | retire(Place, accept_knock_on: Bool)
   | reinstate(Place)
   | publish(accept_loss: Bool)
+  | publish_only(Place)
 
 type Actions = List<Action> where it.size <= 12
 
@@ -569,9 +570,35 @@ fn Model.edition(self) -> Map<Place, ModelPair> {
   chosen
 }
 
+fn Model.publish_only(edit self, entry: Place) {
+  command = "publish --only {entry}"
+  own = @remaining().filter(kept => kept.entry == entry)
+  oldest_first = own.sorted_by(kept => kept.numbers.0 + kept.numbers.1)
+  others = @live.filter(shown => shown.entry != entry)
+  if oldest_first.last() is some(newest) {
+    if @live.any(shown => shown.is_same(newest)) {
+      expect both(command) == "{entry} ({newest.name()}) is already live.\n"
+      return
+    }
+
+    wanted = others + [newest]
+    target = newest.english.target
+    if @lost().is_empty()
+        and others.all(shown => @remaining().any(kept => kept.is_same(shown)))
+        and (target is none or wanted.any(shown => shown.entry == target)) {
+      expect both(command).starts_with("Published {entry} ({newest.name()}) in edition ")
+      @live = wanted.sorted_by(shown => shown.entry)
+      @check_live()
+      return
+    }
+  }
+
+  expect refusal(command).starts_with("can't publish only {entry}: ")
+}
+
 fn Model.check_live(self) {
   files = live_files()
-  chosen = @edition()
+  chosen = Map.of(@live, shown => (shown.entry, shown))
   expect files.size == 3 + 2 * chosen.size
   for entry, approved in chosen {
     for language in Language.all {
@@ -632,9 +659,14 @@ fn check_against_model(actions: [Action]) {
         }
         :publish(accept_loss) => {
           _ = both(if accept_loss { "publish --accept-loss" } else { "publish" })
-          model.check_live()
           model.live = model.edition().values().sorted_by(shown => shown.entry)
+          model.check_live()
           published = live_files()
+        }
+        :publish_only(entry) => {
+          was = copy model.live
+          model.publish_only(entry)
+          if model.live != was { published = live_files() }
         }
       }
 
@@ -665,6 +697,26 @@ test "the same holds for a run that starts from live entries that refer to each 
     :publish(false),
   ]
   check_against_model(start + actions)
+}
+
+// Random runs seldom approve other wording under the live numbers, and then publish one entry.
+test "the same holds while each live entry has a change waiting" (
+  actions: Actions,
+  first: Place,
+  last: Place,
+) with scenarios {
+  set_time_limit(120s)
+  start: List<Action> = [
+    :revise_and_approve(0, none),
+    :revise_and_approve(1, 0),
+    :publish(false),
+    :edit_in_place(1, :fr, 1, 0),
+    :approve(1, 1, 1),
+    :revise_and_approve(0, 1),
+    :revise_and_approve(2, 1),
+    :publish_only(first),
+  ]
+  check_against_model(start + actions + [:publish_only(last)])
 }
 
 test "recovery doesn't replace something else that's named live either" with scenarios {
