@@ -19,8 +19,8 @@ def save(name, language, number, text):
         file.write(text)
 
 
-def approve(name, number, english, french):
-    """Saves the two revisions, and adds their pair, in place of any that has the same number."""
+def approve(name, number, english, french, replacing=True):
+    """Saves the two revisions, and adds their pair, by default in place of any with the same number."""
     save(name, "en", number, english)
     save(name, "fr", number, french)
     checked = f"{name} {number} {number} {len(english.encode())}\n{english}{french}"
@@ -33,6 +33,8 @@ def approve(name, number, english, french):
     earlier = []
     if os.path.exists(path):
         with open(path) as file:
-            earlier = [it for it in json.load(file)["approvals"] if it["english"]["revision"] != number]
+            earlier = json.load(file)["approvals"]
+    if replacing:
+        earlier = [it for it in earlier if it["english"]["revision"] != number]
     with open(path, "w") as file:
         json.dump({"approvals": [*earlier, approval]}, file)

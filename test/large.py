@@ -1,5 +1,6 @@
 #!/usr/bin/env -S python3 -B
 """Publishes 5,000 sections of 300 words, which one missing term holds back in a single chain."""
+import filecmp
 import os
 import subprocess
 import time
@@ -16,10 +17,15 @@ def timed_publish():
     return lines
 
 
+def revise(index, number, english, french):
+    target = index + 1 if index + 1 < SECTIONS else "term:last"
+    texts = f"{english}\n{'word ' * 298}[[{target}]]", f"{french}\n{'été ' * 298}[[{target}]]"
+    approve(index, number, *texts, replacing=False)
+
+
 both("init")
 for index in range(SECTIONS):
-    target = index + 1 if index + 1 < SECTIONS else "term:last"
-    approve(index, 1, f"Title\n{'word ' * 298}[[{target}]]", f"Titre\n{'été ' * 298}[[{target}]]")
+    revise(index, 1, "Title", "Titre")
 
 lines = timed_publish()
 assert lines[0] == "Edition 1 is now live, with 0 sections and 0 terms in both languages."
@@ -44,6 +50,18 @@ assert lines[1:] == [f"{name} will be left out." for name in [*chain, "term:last
 assert both("status").splitlines()[-1].split()[:4] == [str(SECTIONS * 300), str(SECTIONS), chain[-1], "revise"]
 both("reinstate", "term:last")
 
+# One section goes ahead while all the others have new wording, half of them under the live numbers.
+for index in range(SECTIONS):
+    revise(index, 1 + index % 2, "New title", "Nouveau titre")
+start = time.monotonic()
+assert both("publish", "--only", "8") == "Published 8 (en 1 = fr 1) in edition 3.\n"
+print(f"{time.monotonic() - start:.1f} s: one section ahead of the rest")
+for language in ("en", "fr"):
+    names = sorted(os.listdir(f"guide/editions/2/{language}"))
+    assert sorted(os.listdir(f"guide/live/{language}")) == names
+    _, changed, _ = filecmp.cmpfiles(f"guide/editions/2/{language}", f"guide/live/{language}", names, shallow=False)
+    assert changed == ["index.html", "section-7.html", "section-8.html"]
+
 # However many approvals are lost, the refusal has to name each one.
 for index in range(SECTIONS):
     os.remove(f"guide/approvals/section-{index}.json")
@@ -51,4 +69,4 @@ refused = subprocess.run(command("publish"), capture_output=True, text=True)
 assert (refused.returncode, refused.stdout) == (1, "")
 assert ", ".join(f"{index} (en 1 = fr 1)" for index in range(SECTIONS)) in refused.stderr
 assert refused.stderr.endswith("`publish --accept-loss`\n")
-assert os.readlink("guide/live") == "editions/2"
+assert os.readlink("guide/live") == "editions/3"
