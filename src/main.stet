@@ -22,16 +22,16 @@ import ./workspace { Refusal, Workspace }
 data Options { folder: cli.File, command: Command }
 
 type Command =
-  | init                             // make an empty workspace
-  | save(entry: Text, Save)          // save a new revision of a section, or of term:NAME
-  | approve(entry: Text, Approve)    // record that two revisions are equivalent
+  | init  // make an empty workspace
+  | save(entry: Text, Save)  // save a new revision of a section, or of term:NAME
+  | approve(entry: Text, Approve)  // record that two revisions are equivalent
   | withdraw(entry: Text, Withdraw)  // take back every approval with two numbers
-  | retire(entry: Text, Retire)      // leave a section or a term out of editions and the list
-  | reinstate(entry: Text)           // undo a retirement
-  | history(entry: Text)             // list an entry's pairs, and change nothing
-  | publish(Publish)                 // switch both languages to the newest pairs that are ready
-  | recover                          // only finish or discard an interrupted publish
-  | status                           // show what is live and what is waiting, and change nothing
+  | retire(entry: Text, Retire)  // leave a section or a term out of editions and the list
+  | reinstate(entry: Text)  // undo a retirement
+  | history(entry: Text)  // list an entry's pairs, and change nothing
+  | publish(Publish)  // switch both languages to the newest ready pairs, or --only one
+  | recover  // only finish or discard an interrupted publish
+  | status  // show what is live and what is waiting, and change nothing
 
 data Save {
   language: Language,    // en or fr
@@ -55,10 +55,8 @@ data Retire {
 
 data Publish {
   accept_loss: Bool,  // go by the approvals that are left, even if a live pair has lost its own
-  only: List<Text>,   // publish just this section or term, and keep the others as readers have them
-}
-  where only.size <= 1, "--only can't be given twice",
-    only.is_empty() or not accept_loss, "--only can't be given with --accept-loss"
+  only: Text?,        // publish just this section or term, and keep the others as readers have them
+} where only is none or not accept_loss, "--only can't be given with --accept-loss"
 
 Options is cli.Cli { folder as "WORKSPACE", command as "COMMAND" }
 Save is cli.Cli { language as "LANGUAGE", file as "FILE" }
@@ -473,7 +471,7 @@ fn run(options: Options, edit output: Text) {
     :retire(name, flags) => output.add(retire(path, parse_id(name), flags.accept_knock_on))
     :reinstate(name) => output.add(reinstate(path, parse_id(name)))
     :history(name) => output.add(show_history(workspace.open_to_read(path), parse_id(name)))
-    :publish(flags) => if flags.only.first() is some(name) {
+    :publish(flags) => if flags.only is some(name) {
       publish_only(path, parse_id(name), edit output)
     } else {
       publish(path, flags.accept_loss, edit output)
@@ -483,8 +481,16 @@ fn run(options: Options, edit output: Text) {
   }
 }
 
+// A second `--only` is a mistake. Any other option may be repeated, and its last value counts.
+fn read_options() -> Options {
+  cli.read<Options>("both", reject_repeats: true) catch e {
+    if e.reason is not :repeated or "{e.name}" == "--only" { fail e }
+    cli.read<Options>("both")
+  }
+}
+
 fn main() -> u8 {
-  options = cli.read<Options>("both") catch e { return cli.report(e) }
+  options = read_options() catch e { return cli.report(e) }
 
   // Output waits until the workspace is unlocked, so that a slow reader can't hold up the editors.
   var output = "", failure: Text? = none

@@ -1675,7 +1675,14 @@ test "with nothing live, the one entry is the whole edition" with scenarios {
 test "--only takes one id, and no --accept-loss" with scenarios {
   with_workspace(() => {
     approve_both("hours", 1, "Hours", "Heures")
-    for rest in ["hours --accept-loss", "hours --only fees", "hours --only hours", ""] {
+    for rest in [
+      "hours --accept-loss",
+      "hours --only fees",
+      "hours --only hours",
+      "",
+      "hours --only=hours",
+      "hours --accept-loss --accept-loss --only fees",
+    ] {
       outcome = run_command("guide publish --only {rest}")
       expect outcome.exit_code == 2 and outcome.stdout == ""
     }
@@ -1683,6 +1690,15 @@ test "--only takes one id, and no --accept-loss" with scenarios {
     expect refusal("publish --only ../hours").contains("isn't an id")
     expect names_in("guide/editions") == ""
     expect both("publish --help").contains("--only ID")
+    expect not both("publish --help").contains("repeated")
+  })
+}
+
+test "any other option may be repeated" with scenarios {
+  with_workspace(() => {
+    save_both("fees", "Fees", "Droits")
+    expect both("approve fees --en 2 --en 1 --fr 1") == "Approved fees as en 1 = fr 1.\n"
+    expect both("publish --accept-loss --accept-loss").starts_with("Edition 1 is now live")
   })
 }
 
