@@ -8,12 +8,72 @@ pub type Obstacle =
   | cannot_keep(others: List<Id>)  // What readers have of these is none of their approved pairs.
   | waits_for(targets: List<Id>)   // The pair refers to these, which aren't live.
 
-pub fn newest_pair(id: Id, approved: Approved) -> read Pair? { pair.newest(try approved.get(id)) }
+// Whether it's one of the entry's pairs, and none of them is newer.
+pub spec fn is_newest(id: Id, wanted: Pair, approved: Approved) -> Bool {
+  approved.has(id) and any at in 0..approved[id].size {
+    identical(approved[id][at], wanted)
+      and every other in 0..approved[id].size { not pair.is_newer(approved[id], other, at) }
+  }
+}
+
+pub fn newest_pair(id: Id, approved: Approved) -> read Pair? {
+  claim if result is some(wanted) {
+    is_newest(id, wanted, approved)
+  } else {
+    not approved.has(id) or approved[id].is_empty()
+  }
+
+  pair.newest(try approved.get(id))
+}
+
+// Whether it's one of the entry's approved pairs, and the one that readers have.
+spec fn is_kept(id: Id, kept: Pair, approved: Approved, shown: Site) -> Bool {
+  approved.has(id)
+    and (any candidate in approved[id] { identical(candidate, kept) })
+    and shown.shows(id, kept)
+}
+
+spec fn can_keep(id: Id, approved: Approved, shown: Site) -> Bool {
+  approved.has(id) and any candidate in approved[id] { shown.shows(id, candidate) }
+}
 
 // Returns the edition that has this pair for the entry, and every other entry as readers have it.
 pub fn edition_with(id: Id, newest: Pair, approved: Approved, shown: Site) -> Edition {
+  claim if succeeds { result.pairs.has(id) and identical(result.pairs[id], newest) }
+
+  // No other entry is added, taken down or given another pair.
+  claim if succeeds {
+    every other: Id {
+      other == id or result.pairs.has(other) == shown.entries.has(other)
+    }
+  }
+
+  claim if succeeds {
+    every other, kept in result.pairs { other == id or is_kept(other, kept, approved, shown) }
+  }
+
+  // It's only refused if there's no such edition.
+  claim if fails {
+    (any other in shown.entries { other != id and not can_keep(other, approved, shown) })
+      or any target in newest.english.wording.references {
+        target != id and not shown.entries.has(target)
+      }
+  }
+
   var pairs = Map<Id, Pair>(), unknown = List<Id>()
   for other in shown.entries {
+    invariant every done, kept in pairs {
+      shown.entries.has(done) and is_kept(done, kept, approved, shown)
+    }
+
+    invariant every done in shown.entries {
+      _rest.has(done) or done == id or pairs.has(done) or not unknown.is_empty()
+    }
+
+    invariant every done in unknown {
+      shown.entries.has(done) and done != id and not can_keep(done, approved, shown)
+    }
+
     if other == id { continue }
     if live_pair(other, approved, shown) is some(kept) {
       pairs[other] = kept
@@ -31,5 +91,11 @@ pub fn edition_with(id: Id, newest: Pair, approved: Approved, shown: Site) -> Ed
 
 // Of two wordings that give the very same pages, it returns the one that was approved later.
 fn live_pair(id: Id, approved: Approved, shown: Site) -> read Pair? {
+  claim if result is some(kept) {
+    is_kept(id, kept, approved, shown)
+  } else {
+    not can_keep(id, approved, shown)
+  }
+
   (try approved.get(id)).last_where(candidate => shown.shows(id, candidate))
 }

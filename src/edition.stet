@@ -20,6 +20,8 @@ pub fn Edition.new(take pairs: Map<Id, Pair>) -> Edition {
     every target in chosen.references() { pairs.has(target) }
   }
 
+  claim identical(result.pairs, old pairs)
+
   Edition { pairs }
 }
 

@@ -179,6 +179,27 @@ proof fn every_page_links_as_its_wording(chosen: Edition, text: Wording, target:
   }
 }
 
+// Whether the two pages are the same, apart from the words of their links to one entry.
+pub spec fn differ_only_in_links_to(named: Id, first: Page, second: Page) -> Bool {
+  first == Page { ..second, lines: first.lines }
+    and first.lines.size == second.lines.size
+    and every at, line in first.lines {
+      lines_differ_only_in_links_to(named, line, second.lines[at])
+    }
+}
+
+spec fn lines_differ_only_in_links_to(named: Id, first: Line, second: Line) -> Bool {
+  first.style == second.style
+    and first.runs.size == second.runs.size
+    and every at, run in first.runs {
+      run == second.runs[at]
+        or (run is :link(was)
+          and second.runs[at] is :link(now)
+          and was.to == now.to
+          and was.to.id == named)
+    }
+}
+
 fn title_of(chosen: Edition, language: Language, id: Id) -> Str {
   chosen.pairs[id].side(language).wording.title
 }

@@ -73,6 +73,17 @@ fn has_contents(folder: io.Folder, number: Int) -> Bool {
 pub fn page_files(space: Workspace) -> PageFiles {
   claim never uses files except [files.read]
 
+  claim if succeeds {
+    any linked_edition(_, link) returned linked {
+      link == live_link
+        and if linked is some(number) {
+          has_contents(number: number) returned true
+        } else {
+          result.is_empty()
+        }
+    }
+  }
+
   folder = space.folder
   var found = PageFiles()
   number = linked_edition(folder, live_link) else return found

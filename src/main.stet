@@ -157,13 +157,22 @@ claim before removal_file.save(_, removed, change) {
   }
 }
 
-// What's published is assembled from the recorded approvals that remain and nothing else, once both
-// records are durable.
+// What's published is made from the recorded approvals that remain and nothing else, once both
+// records are durable. Without `--only`, what readers have plays no part in that.
 claim before live.publish(_, chosen) {
   live.recover returned _
     and approvals.make_durable returned _
     and removal_file.make_durable returned _
-    and any removal_file.load(_) returned removed { was_assembled(chosen, removed) }
+    and any removal_file.load(_) returned removed {
+      any cli.read<Options>(_, _, _, _, _) returned options {
+        options.command is :publish(flags)
+          and if flags.only is some(name) {
+            was_sent_ahead(chosen, removed, name)
+          } else {
+            was_assembled(chosen, removed)
+          }
+      }
+    }
 }
 
 // No edition is staged with a retired entry or a withdrawn wording, whatever the command line says.
@@ -205,6 +214,29 @@ spec fn was_assembled(chosen: Edition, removed: Removals) -> Bool {
         }
     }
   }
+}
+
+// Whether this edition was made from the named entry's newest pair and what readers have, by what
+// these removals leave of the recorded approvals.
+spec fn was_sent_ahead(chosen: Edition, removed: Removals, name: Str) -> Bool {
+  any approvals.load_all(_) returned recorded {
+    any removals.Removals.remaining(applied, given) returned remaining {
+      identical(applied, removed)
+        and identical(given, recorded)
+        and any ahead.edition_with(id, wanted, approved, shown) returned made {
+          Id.parse(name) == id
+            and identical(approved, remaining)
+            and ahead.is_newest(id, wanted, approved)
+            and was_live(shown)
+            and identical(made, chosen)
+        }
+    }
+  }
+}
+
+spec fn was_live(shown: Site) -> Bool {
+  (any live.listed_pairs(_) returned listed { identical(listed, shown.listed) })
+    and any live.page_files(_) returned files { identical(files, shown.files) }
 }
 
 spec fn spares_others(name: Str, removed: Removals, change: Change) -> Bool {
@@ -390,6 +422,20 @@ fn publish(path: Path, accept_loss: Bool, edit output: Text) {
 }
 
 fn publish_only(path: Path, id: Id, edit output: Text) {
+  // As in a plain publish, what's live is read once recovery is over, and from then on only
+  // `live.publish` writes.
+  claim before live.listed_pairs(_) { live.recover returned _ }
+  claim before live.page_files(_) { live.recover returned _ }
+  claim live.recover.calls.size <= 1
+  claim never uses files except [
+    files.read,
+    workspace.open_to_edit,
+    live.recover,
+    approvals.make_durable,
+    removal_file.make_durable,
+    live.publish,
+  ]
+
   space = workspace.open_to_edit(path)
   output.add(report.recovery(live.recover(space)))
   said = send_ahead(space, id) catch Refusal(refusal) {
@@ -401,6 +447,15 @@ fn publish_only(path: Path, id: Id, edit output: Text) {
 
 // Makes the entry's newest pair live, and changes no other entry. Call `live.recover` first.
 fn send_ahead(space: Workspace, id: Id) -> Text {
+  // It only succeeds without publishing if readers already have the newest pair.
+  claim if succeeds {
+    live.publish returned _ or any site.Site.shows(shown, entry, wanted) returned true {
+      entry == id and was_live(shown) and any removals.Removals.remaining(_, _) returned approved {
+        ahead.is_newest(id, wanted, approved)
+      }
+    }
+  }
+
   approvals.make_durable(space)
   removal_file.make_durable(space)
   removed = removal_file.load(space)
@@ -483,6 +538,10 @@ fn run(options: Options, edit output: Text) {
 
 // A second `--only` is a mistake. Any other option may be repeated, and its last value counts.
 fn read_options() -> Options {
+  claim if succeeds {
+    any cli.read<Options>(_, _, _, _, _) returned options { identical(options, result) }
+  }
+
   cli.read<Options>("both", reject_repeats: true) catch e {
     if e.reason is not :repeated or "{e.name}" == "--only" { fail e }
     cli.read<Options>("both")

@@ -1,5 +1,4 @@
 import ./contents
-import ./edition
 import ./helpers { id, pair_of, revision, site_of }
 
 fn files_of(fees: Pair) -> pages.Files {
