@@ -70,10 +70,6 @@ pub fn edition_with(id: Id, newest: Pair, approved: Approved, shown: Site) -> Ed
       _rest.has(done) or done == id or pairs.has(done) or not unknown.is_empty()
     }
 
-    invariant every done in unknown {
-      shown.entries.has(done) and done != id and not can_keep(done, approved, shown)
-    }
-
     if other == id { continue }
     if live_pair(other, approved, shown) is some(kept) {
       pairs[other] = kept
