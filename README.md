@@ -49,6 +49,7 @@ Now open guide/live/en/index.html or guide/live/fr/index.html. Point a web serve
 | `history ID` | Lists an entry's pairs as approved or withdrawn, and marks the live one. It changes nothing. |
 | `publish` | Recovers from any crash, switches both editions live if they'd change, and lists what's waiting. It refuses while a live pair has lost its approval. |
 | `publish --accept-loss` | Does the same, but goes by the approvals that are left. |
+| `publish --only ID` | Recovers from any crash, and switches both editions live with that entry's newest pair, and every other entry as readers have it. |
 | `recover` | Finishes or discards an interrupted publish, and lists what's waiting. |
 | `status` | Says whether a publish is due, and lists what's waiting. It changes nothing. |
 
@@ -74,6 +75,27 @@ live -> editions/2             the one link that's flipped
 
 An edition is written to editions/staging, synced, and only then given its number. After a crash, one that got its number is finished, and any other is discarded. A program that reads many pages, as a mirror does, should follow `live` once. Old editions are kept for such readers, and you may delete them.
 
+## Publishing one entry ahead of the rest
+
+```text
+$ both guide publish --only fees
+Published fees (en 2 = fr 2) in edition 2.
+$ both guide publish --only fees
+fees (en 2 = fr 2) is already live.
+```
+
+The section or term gets its newest pair, and is added if it wasn't live. The contents pages, and links that show its title, follow its new wording. Nothing else changes, and nothing is remembered: `status` still compares the live edition with what a plain `publish` would show, and the next plain `publish` sends out the rest. `--only` can't be given twice, or with `--accept-loss`.
+
+It stages nothing, says why and exits with 1 in these cases:
+
+| If | You can |
+|-|-|
+| The entry is retired, or has no approved pair. | Reinstate it, or approve one. |
+| Its newest pair refers to an entry that isn't live. | Publish that one first. New entries that refer to each other need a plain `publish`. |
+| Another live entry is retired, or its live pair is withdrawn. | Reinstate it, approve that pair again, publish that entry first, or use a plain `publish`. |
+| A live pair has lost its approval, or a record is damaged. | See "Lost approvals" below. |
+| Another entry's live pages match none of its approved pairs, or live/contents.txt is gone. | Restore what was changed, or use a plain `publish`. |
+
 ## Withdrawing and retiring
 
 Neither one publishes, so run `publish` afterwards. Each says which entries that will change:
@@ -96,7 +118,7 @@ Restoring or deleting files in approvals/ undoes no withdrawal or retirement, an
 
 The live pairs are those that live/contents.txt lists. One has lost its approval if its entry has no approved pair with those two numbers, as when a file in approvals/ was deleted or restored from an older backup. That holds even if the entry has a newer pair, but not if the pair is withdrawn or its entry is retired. `publish` then recovers from any crash, but stages nothing, names those pairs and exits with 1. `status` and `recover` list them too, and `save` and `approve` work as usual. To go on, restore the file, approve the pair again, or use `publish --accept-loss`, which may put older wording back or take entries down. A damaged file in approvals/ stops that too.
 
-The check has two limits. Pairs are told apart by their numbers alone, so an approval of other wording under the same numbers passes for the live one. And the loss of a pair that isn't live goes unnoticed.
+The check has two limits. Pairs are told apart by their numbers alone, so an approval of other wording under the same numbers passes for the live one, though `publish --only` won't put it in another entry's place. And the loss of a pair that isn't live goes unnoticed.
 
 ## What's proved, and what's tested
 
@@ -117,10 +139,16 @@ The proofs follow a wording from `approve` to the files that are staged. They ta
 - Only tested: that it's accepted and that damage is noticed, which entries and pairs these commands accept or refuse, that a repeat changes nothing, and all that they and `history` print.
 
 **Choosing an edition**
-- What's published is assembled from the recorded approvals alone, less exactly those that are withdrawn or retired, after both records have been synced. Below, an entry's pairs are those that remain. No entry's file is skipped, and the wording is parsed from the approval's own copy.
+- What a plain `publish` shows is assembled from the recorded approvals alone, less exactly those that are withdrawn or retired, after both records have been synced. Below, an entry's pairs are those that remain. No entry's file is skipped, and the wording is parsed from the approval's own copy.
 - Each entry in the edition is one of that entry's approved pairs.
 - Both sides of a pair refer to the same entries, and all of those are in the edition. An entry's references are exactly the links that were parsed from its text. The parsing is only tested.
-- Each entry has its newest pair whose references are all in the edition, and no entry is left out if there's any way to publish it.
+- In a plain `publish`, each entry has its newest pair whose references are all in the edition, and no entry is left out if there's any way to publish it.
+
+**Publishing one entry**
+- The entry that `--only` names gets its newest remaining pair. It only succeeds without publishing if that pair's numbers and pages were read from the live edition, after recovery.
+- The other entries in the new edition are exactly those that were found listed there, or with a page. Each keeps a remaining pair that has the listed numbers and gives its two live pages byte for byte, which is checked on every call. Its new pages are laid out just as those were, apart from the words of links to the named entry.
+- It writes nothing but an edition, and a plain `publish` doesn't choose by what's live. So `--only` doesn't change which pages that shows.
+- Only tested: that all of the live pages are found and their titles read back, that links with words of their own keep them, that it's only refused in the cases above, and the messages.
 
 **Pages**
 - Every entry in the edition gets a page in both languages, and is listed in both tables of contents. No other entry gets one, and no two pages share a file.
@@ -129,7 +157,7 @@ The proofs follow a wording from `approve` to the files that are staged. They ta
 - The rest of the step from a layout to HTML is only tested.
 
 **Publishing and recovering**
-- Without `--accept-loss`, nothing is staged unless each pair in the live contents.txt, as it's read after recovery, is among its entry's remaining approvals, or is withdrawn or retired. No line that spells a pair is missed. A publish that's refused for a loss changes nothing after its recovery, and none is refused for a pair that's still approved, withdrawn or retired.
+- Without `--accept-loss`, nothing is staged unless each pair in the live contents.txt, as it's read after recovery, is among its entry's remaining approvals, or is withdrawn or retired. No line that spells a pair is missed. A publish that's refused for a loss changes nothing after its recovery, and no plain one is refused for a pair that's still approved, withdrawn or retired.
 - That contents.txt is written with the edition's pairs, and how a loss is reported, are only tested.
 - A publish stages all of the edition's files and no others. It goes no further if a write failed.
 - It then syncs them, makes the link `next`, renames the staging to an unused number, and renames `next` over `live`. Each step is durable before the following one.
@@ -145,4 +173,4 @@ The proofs follow a wording from `approve` to the files that are staged. They ta
 
 **Checked at run time:** the checksums of removals.json and of each stored approval, and that an approval's two sides still parse and match. That catches accidents, and not forgery.
 
-**Also only tested:** the names and numbers of draft files, the order of the contents, and that commands take turns. Saving, approving, withdrawing, retiring, reinstating and publishing are tested on a simulated disk, with kills, power cuts, disk failures and other commands at the same time, and generated runs of commands are compared with a plain model. The built program is tested by killing it while a reader checks the live pages, and on 5,000 sections of 300 words, which it publishes in about a second, and takes down by retiring one term. It's also timed on listing as many that all wait for translations, with several patterns of references.
+**Also only tested:** the names and numbers of draft files, the order of the contents, and that commands take turns. Saving, approving, withdrawing, retiring, reinstating and publishing are tested on a simulated disk, with kills, power cuts, disk failures and other commands at the same time, and generated runs of commands are compared with a plain model. The built program is tested by killing it while a reader checks the live pages, and on 5,000 sections of 300 words, which it publishes in about a second, takes down by retiring one term, and revises before publishing just one. It's also timed on listing as many that all wait for translations, with several patterns of references.
