@@ -1,5 +1,6 @@
 // These tests run the real main on a simulated machine, in a workspace named guide.
 import file_details
+import sim
 import tasks
 import server/scenarios {
   main_host, power_loss, remove_file, CommandResult, check_all_or_nothing, check_concurrent,
@@ -1913,6 +1914,9 @@ test "editors who each publish an entry at once undo none of the others" with sc
   with_workspace(() => {
     prepare_monday()
     names: List<Text> = ["fees", "rebate", "term:child"]
+
+    // With longer delays, a turn can take over 10 s, and then the lock logs that it's waiting.
+    sim.set_max_delay(10ms)
     simulate(only: [], () => _ = tasks.map(names, name => both("publish --only {name}")))
     expect live_files()["contents.txt"]
       == "apply en 1 = fr 1\nfees en 2 = fr 2\nhours en 1 = fr 1\nrebate en 1 = fr 1\n"
