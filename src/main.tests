@@ -1923,3 +1923,12 @@ test "editors who each publish an entry at once undo none of the others" with sc
         + "term:child en 1 = fr 1\n"
   })
 }
+
+test "one entry's publish takes turns with the commands that it affects" with scenarios {
+  set_time_limit(120s)
+  with_workspace(() => {
+    for name in ["fees", "hours"] { approve_both(name, 1, "Title", "Titre") }
+    other = each("publish", "publish --only hours", "withdraw fees --en 1 --fr 1")
+    check_concurrent("guide publish --only fees", "guide {other}")
+  })
+}
