@@ -125,14 +125,15 @@ The check has two limits. Pairs are told apart by their numbers alone, so an app
 The proofs follow a wording from `approve` to the files that are staged. They take for granted that the disk gives back what was saved, and that a rename or a sync does what it says. They say nothing of a command that panics or runs out of memory, except that it too keeps to the rules on what's written and in what order.
 
 **Saving and approving**
-- No command replaces or removes a draft. A save that succeeds has synced that very text, under the number that it returns, for the entry and the language that the command line named.
+- No command replaces or removes a draft. A save that succeeds has synced its text as a revision of the entry and the language that the command line named. Reading that text in, and printing the revision's number, are only tested.
 - A new revision is numbered above every one in its language that has a recorded approval or withdrawal, even if their drafts are gone.
 - A pair is only recorded by `approve`, and holds the English and French revisions that the command line named, as they were read then.
 - A new approval keeps all of the entry's earlier ones, in order, and adds nothing else. If the saved file is accepted, it reads back as the same numbers and text. That it's accepted is only tested.
 - Garbled text is never saved or approved, and no other text is taken for garbled. That a garbled pair from an earlier version still reads, and how its drafts are listed, are only tested.
 
 **Withdrawing and retiring**
-- No edition is staged with an entry that removals.json has as retired, or a wording that it has as withdrawn, with or without `--accept-loss`. A file that can't be read or fails its check is never taken for an empty one.
+- No edition is staged with an entry that removals.json has as retired, or a wording that it has as withdrawn, with or without `--accept-loss`. But recovery may finish an edition that was staged before the withdrawal or retirement. If the `publish` or `publish --only` that finished it is then refused, that edition stays live.
+- If removals.json can't be read or fails its check, it's never taken for an empty record.
 - That file only changes as the command line asked. A withdrawal covers every wording with its numbers, and only an approval of that very wording lets one in again. An entry is retired until it's reinstated, and nothing is approved for it meanwhile.
 - Without `--accept-knock-on`, nothing is withdrawn or retired unless every other entry would get the same pair as before. That's checked on every call, by assembling both editions.
 - `withdraw`, `retire` and `reinstate` replace that one file at most once, and only succeed once it's synced. If the file is accepted, it reads back as what was saved.
@@ -145,10 +146,12 @@ The proofs follow a wording from `approve` to the files that are staged. They ta
 - In a plain `publish`, each entry has its newest pair whose references are all in the edition, and no entry is left out if there's any way to publish it.
 
 **Publishing one entry**
-- The entry that `--only` names gets its newest remaining pair. It only succeeds without publishing if that pair's numbers and pages were read from the live edition, after recovery.
-- The other entries in the new edition are exactly those that were found listed there, or with a page. Each keeps a remaining pair that has the listed numbers and gives its two live pages byte for byte, which is checked on every call. Its new pages are laid out just as those were, apart from the words of links to the named entry.
-- It writes nothing but an edition, and a plain `publish` doesn't choose by what's live. So `--only` doesn't change which pages that shows.
-- Only tested: that all of the live pages are found and their titles read back, that links with words of their own keep them, that it's only refused in the cases above, and the messages.
+- The entry that `--only` names gets its newest remaining pair. It only counts as already live if, after recovery, the live edition has that pair's numbers and its two pages.
+- No other entry is added or taken down. An entry counts as live if contents.txt lists it, or it has a page.
+- Each of the others keeps a remaining pair that has its live numbers and gives its two live pages byte for byte. That's checked on every call.
+- Their pages are laid out as before, apart from the words of links to the named entry. Those words come from the pair that's kept. So if two wordings under the same numbers give the same pages, as `[[fees]]` and `[[fees|Fees]]` can, such a link may follow the one that wasn't published.
+- `--only` writes nothing but an edition, and a plain `publish` doesn't choose its pages by what's live. So a later plain `publish` shows the same pages, unless it's refused because a pair that `--only` made live has lost its approval.
+- Only tested: reading the live pages and their titles, which the rules above rely on; that `--only` is refused only in the cases that are listed for it; and the messages.
 
 **Pages**
 - Every entry in the edition gets a page in both languages, and is listed in both tables of contents. No other entry gets one, and no two pages share a file.
@@ -157,14 +160,15 @@ The proofs follow a wording from `approve` to the files that are staged. They ta
 - The rest of the step from a layout to HTML is only tested.
 
 **Publishing and recovering**
-- Without `--accept-loss`, nothing is staged unless each pair in the live contents.txt, as it's read after recovery, is among its entry's remaining approvals, or is withdrawn or retired. No line that spells a pair is missed. A publish that's refused for a loss changes nothing after its recovery, and no plain one is refused for a pair that's still approved, withdrawn or retired.
+- Without `--accept-loss`, nothing is staged unless each pair that the live contents.txt lists, after recovery, is still approved, or is withdrawn or retired. That only protects the pairs that it lists. If the file is missing or cut short, a plain `publish` can take an entry down without noticing that its approval was lost.
+- A publish that's refused for a loss changes nothing after its recovery. A plain one never counts a pair as lost if it's still approved, or is withdrawn or retired.
 - That contents.txt is written with the edition's pairs, and how a loss is reported, are only tested.
 - A publish stages all of the edition's files and no others. It goes no further if a write failed.
 - It then syncs them, makes the link `next`, renames the staging to an unused number, and renames `next` over `live`. Each step is durable before the following one.
 - No command removes `live` or moves it away. It's only ever replaced, by that one rename. Nothing is removed but `next` and the staging.
 - Only `publish` stages an edition, only it and `recover` flip the link, and `status` and `history` change nothing. Opening the workspace to change it takes its lock exclusively. That the lock is held to the end is only tested.
 - Every publish recovers first. Recovery flips the link if `next` leads to an edition that exists, and otherwise removes `next` and then the staging. It never discards a staging that got its number.
-- A publish only finds the live edition current if it has read each of those files there, byte for byte. That it notices an extra file is only tested.
+- A plain `publish` only calls the live edition current if it has every file that would be staged, byte for byte. That it notices an extra file is only tested.
 - That these steps are enough, whenever a crash comes, is only tested.
 
 **The list**
