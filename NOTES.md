@@ -1,8 +1,7 @@
 # Notes
 
 ## Open questions about the spec
-- **Should `publish --only` go ahead while another live entry is withdrawn or retired?** It refuses. Keeping that entry would break rule 11, and changing it would break rule 14. So an urgent change can have to wait for a plain `publish`. The other reading is to let rule 11 pass what readers already have.
-- **Should a pair that only `--only` made live count as lost?** It does, by rule 8. So if its approval goes missing, a plain `publish` refuses, where without `--only` the loss would have gone unnoticed. That's the one exception to rule 15, and `--accept-loss` gives the same pages either way.
+None.
 
 ## Rules that must always hold
 1. Every live section has an approved counterpart in the other language, at every moment.
@@ -19,7 +18,7 @@
 12. Without `--accept-knock-on`, withdrawing or retiring changes what would be published for no other entry.
 13. After a crash, a `withdraw`, `retire` or `reinstate` has happened wholly or not at all, and one that reported success survives a power cut.
 14. `publish --only` changes no other entry's wording, apart from the title shown in links to the named one, and it adds or takes down no other entry.
-15. A plain `publish` gives readers the same pages as if `--only` had never been used.
+15. A plain `publish` gives readers the same pages as if `--only` had never been used, unless it's refused because a pair that only `--only` made live is lost, as any other can be.
 
 ## Other rules that a user would notice
 - Saving the same text as the latest revision adds no revision.
