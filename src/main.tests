@@ -1306,22 +1306,6 @@ test "a power cut can't take away a restored withdrawal that readers have seen" 
   })
 }
 
-test "recovery finishes a staged pair that was withdrawn since" with scenarios {
-  with_workspace(() => {
-    prepare_change(is_first: false)
-    before = live_files()
-    _ = both("publish")
-    staged = live_files()
-    rewind_to_step(3)
-    _ = both("withdraw fees --en 2 --fr 2")
-    expect live_files() == before
-    expect both("recover").starts_with("Finished an interrupted publish of edition 2.\n")
-    expect live_files() == staged
-    _ = both("publish")
-    expect live_files()["contents.txt"] == "fees en 1 = fr 1\nterm:child en 1 = fr 1\n"
-  })
-}
-
 test "approving withdrawn numbers brings back that wording, and a backup brings back no other"
     with scenarios {
   with_workspace(() => {
@@ -1930,5 +1914,49 @@ test "one entry's publish takes turns with the commands that it affects" with sc
     for name in ["fees", "hours"] { approve_both(name, 1, "Title", "Titre") }
     other = each("publish", "publish --only hours", "withdraw fees --en 1 --fr 1")
     check_concurrent("guide publish --only fees", "guide {other}")
+  })
+}
+
+const discarded = "Discarded the staging of an interrupted publish.\n"
+
+// Leaves apply, fees and hours live as en 1 = fr 1 in edition 1. apply refers to fees.
+fn publish_three() {
+  approve_both("apply", 1, "Apply\n\nSee [[fees]].\n", "Demande\n\nVoir [[fees]].\n")
+  approve_both("fees", 1, "Fees\n\nThe fee is $5.\n", "Droits\n\nLes droits sont de 5 $.\n")
+  approve_both("hours", 1, "Hours\n\nWe open at 9.\n", "Heures\n\nNous ouvrons à 9 h.\n")
+  expect both("publish")
+    .starts_with("Edition 1 is now live, with 3 sections and 0 terms in both languages.\n")
+}
+
+// Leaves edition 2 waiting to be finished, with hours as en 2 = fr 2.
+fn interrupt_new_hours() {
+  approve_both("hours", 2, "Hours\n\nWe open at 3.\n", "Heures\n\nNous ouvrons à 3 h.\n")
+  _ = both("publish")
+  rewind_to_step(3)
+}
+
+test "recovery discards an edition with a wording or an entry that was taken back" with scenarios {
+  set_time_limit(120s)
+  with_workspace(() => {
+    publish_three()
+    before = live_files()
+    interrupt_new_hours()
+    is_retired = each(false, true)
+    _ = both(if is_retired { "retire hours" } else { "withdraw hours --en 2 --fr 2" })
+    if not is_retired and each(false, true) {
+      write_file("guide/drafts/section-hours/fr-2.txt", "Heures\n\nNous ouvrons à 15 h.\n")
+      _ = both("approve hours --en 2 --fr 2")
+    }
+
+    if each(false, true) {
+      expect both("publish --only fees") == "{discarded}fees (en 1 = fr 1) is already live.\n"
+    } else {
+      expect both("recover").starts_with("{discarded}Edition 1 is ")
+    }
+
+    power_loss()
+    expect live_files() == before and names_in("guide/editions") == "1 2"
+    approve_both("fees", 2, "Fees\n\n$9", "Droits\n\n9 $")
+    expect both("publish").starts_with("Edition 3 is now live")
   })
 }
