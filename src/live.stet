@@ -14,7 +14,10 @@ import ./contents { Listing }
 import ./edition { Edition }
 import ./entry { Language }
 import ./pages { Files }
-import ./site { PageFiles }
+import ./pair { Pair }
+import ./removal_file
+import ./removals { Removals }
+import ./site { PageFiles, Site }
 import ./workspace { Refusal, Workspace }
 
 const live_link = "live"
@@ -85,8 +88,7 @@ pub fn page_files(space: Workspace) -> PageFiles {
   }
 
   folder = space.folder
-  var found = PageFiles()
-  number = linked_edition(folder, live_link) else return found
+  number = linked_edition(folder, live_link) else return PageFiles()
   if not has_contents(folder, number) {
     fail Refusal {
       message: "the live edition has lost its {contents.file_name}, so restore it, or else use a "
@@ -94,6 +96,11 @@ pub fn page_files(space: Workspace) -> PageFiles {
     }
   }
 
+  pages_of(folder, number)
+}
+
+fn pages_of(folder: io.Folder, number: Int) -> PageFiles {
+  var found = PageFiles()
   top = path_of(number)
   for item in folder.walk(top, _ => true) {
     if item.stat.kind is :file and pages.address_of(item.name) is some(address) {
@@ -107,6 +114,40 @@ pub fn page_files(space: Workspace) -> PageFiles {
 // Whether a look for the edition's folder gave this answer.
 spec fn was_found(number: Int, answer: Bool) -> Bool {
   any io.Folder.exists(_, path) returned found { path == path_of(number) and found == answer }
+}
+
+// Whether this is what the edition's own files were read as.
+spec fn is_edition(number: Int, staged: Site) -> Bool {
+  (any pages_of(_, read_from) returned files {
+    read_from == number and identical(files, staged.files)
+  })
+    and any io.Folder.read(_, path, _) returned saved {
+      path == contents_of(number) and identical(staged.listed, contents.decode(saved))
+    }
+}
+
+// Whether each entry is listed, and isn't retired. If its numbers were ever withdrawn, its pages
+// have to be those of a wording that has been approved since.
+spec fn has_nothing_taken_back(staged: Site, removed: Removals) -> Bool {
+  (every id in staged.entries {
+    any listing in staged.listed { listing.id == id }
+  })
+    and every listing in staged.listed {
+      not removed.is_retired(listing.id)
+        and if removed.withdrawals.has(listing) {
+          any kept: Pair {
+            staged.shows(listing.id, kept) and not removals.is_barred(removed, listing.id, kept)
+          }
+        }
+    }
+}
+
+spec fn was_cleared(number: Int) -> Bool {
+  any removal_file.load(_) returned removed {
+    removed == Removals() or any site.Site.new(_, _) returned staged {
+      is_edition(number, staged) and has_nothing_taken_back(staged, removed)
+    }
+  }
 }
 
 // Finishes or discards what an interrupted publish left. It may be interrupted itself.
@@ -132,6 +173,13 @@ pub fn recover(space: Workspace) -> Recovery {
   }
 
   claim before io.Folder.rename(_, _, _, _, _) { linked_edition(link: live_link) returned _ }
+
+  // Readers never get a withdrawn wording or a retired entry from it, even after a power cut.
+  claim before io.Folder.rename(_, _, _, _, _) {
+    removal_file.make_durable returned _ and any linked_edition(_, link) returned some(number) {
+      link == next_link and was_cleared(number)
+    }
+  }
 
   // A whole staging is never discarded, and nothing but the staging and its link is removed.
   claim before io.Folder.remove(_, path, durable) {

@@ -414,6 +414,8 @@ type Action =
   | reinstate(Place)
   | publish(accept_loss: Bool)
   | publish_only(Place)
+  | interrupt_publish  // It stops just before the switch.
+  | recover
 
 type Actions = List<Action> where it.size <= 12
 
@@ -433,6 +435,7 @@ type Model {
   texts: Map<(Place, Language), List<ModelText>> = Map(),
   pairs: List<ModelPair> = [],
   live: List<ModelPair> = [],
+  waiting: List<ModelPair>? = none,  // the edition that an interrupted publish left
   ever_approved: List<ModelPair> = [],
   taken_back: List<ModelPair> = [],  // each wording that was withdrawn, and not approved since
   withdrawn: Set<(Place, (Int, Int))> = Set(),  // the same for each pair of numbers
@@ -597,6 +600,46 @@ fn Model.publish_only(edit self, entry: Place) {
   expect refusal(command).starts_with("can't publish only {entry}: ")
 }
 
+fn Model.interrupt_publish(edit self) {
+  was = live_target()
+  _ = both("publish --accept-loss")
+  if live_target() == was { return }
+  @waiting = @edition().values().sorted_by(shown => shown.entry)
+  main_host().run_function(() => {
+    folder = io.Folder.open_to_edit("guide")
+    folder.rename("live", "next")
+    if was is some(target) { file_details.make_symlink_below(folder, "live", target) }
+    folder.sync()
+  })
+}
+
+// Returns whether readers get the edition that was waiting.
+fn Model.recover(edit self) -> Bool {
+  staged = @waiting.take() else return false
+
+  // If numbers were ever withdrawn, only an approval can tell which wording they stand for.
+  is_cleared = staged.all(
+    shown => not @retired.has(shown.entry)
+      and (not @ever_withdrawn.has(shown.key()) or @remaining().any(kept => kept.is_same(shown)))
+  )
+
+  expect both("recover").starts_with(if is_cleared { "Finished" } else { discarded })
+  if is_cleared {
+    @live = staged
+    @check_live()
+  }
+
+  is_cleared
+}
+
+fn live_target() -> Text? {
+  main_host().run_function(() => {
+    folder = io.Folder.open_to_read("guide")
+    _ = folder.stat("live") else return none
+    file_details.link_target_in(folder, "live").utf8_lossy()
+  })
+}
+
 fn Model.check_live(self) {
   files = live_files()
   chosen = Map.of(@live, shown => (shown.entry, shown))
@@ -623,6 +666,10 @@ fn check_against_model(actions: [Action]) {
   with_workspace(() => {
     var model = Model {}, published = live_files()
     for step, action in actions + [:publish(false)] {
+      if action is :recover | :publish(_) | :publish_only(_) | :interrupt_publish {
+        if model.recover() { published = live_files() }
+      }
+
       match action {
         :save(entry, language, target) =>
           _ = model.save(entry, language, ModelText { title: "Saved {step}", target })
@@ -669,6 +716,8 @@ fn check_against_model(actions: [Action]) {
           model.publish_only(entry)
           if model.live != was { published = live_files() }
         }
+        :interrupt_publish => model.interrupt_publish()
+        :recover => {}
       }
 
       power_loss()
@@ -718,6 +767,28 @@ test "the same holds while each live entry has a change waiting" (
     :publish_only(first),
   ]
   check_against_model(start + actions + [:publish_only(last)])
+}
+
+// Random runs seldom take back what an interrupted publish has, and then think better of it.
+test "the same holds while an interrupted publish waits" (
+  actions: Actions,
+  entry: Place,
+  number: Small,
+  is_edited: Bool,
+) with scenarios {
+  set_time_limit(120s)
+  var start: List<Action> = [
+    :revise_and_approve(0, none),
+    :revise_and_approve(1, none),
+    :publish(false),
+    :revise_and_approve(1, none),
+    :revise_and_approve(2, none),
+    :interrupt_publish,
+    :withdraw(entry, number, true),
+  ]
+  if is_edited { start.push(:edit_in_place(entry, :fr, number, none)) }
+  if each(false, true) { start.push(:approve(entry, number, number)) }
+  check_against_model(start + actions)
 }
 
 test "recovery doesn't replace something else that's named live either" with scenarios {
