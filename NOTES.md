@@ -19,6 +19,7 @@ None.
 13. After a crash, a `withdraw`, `retire` or `reinstate` has happened wholly or not at all, and one that reported success survives a power cut.
 14. `publish --only` changes no other entry's wording, apart from the title shown in links to the named one, and it adds or takes down no other entry.
 15. A plain `publish` gives readers the same pages as if `--only` had never been used, unless it's refused because a pair that only `--only` made live is lost, as any other can be.
+16. Recovery never switches readers to an edition with a withdrawn wording or a retired entry.
 
 ## Other rules that a user would notice
 - Saving the same text as the latest revision adds no revision.
@@ -33,7 +34,9 @@ None.
 - An entry that's asked to drop its references to retired entries is still taken to need the others. So is one whose draft is broken.
 - A change in a link's words alone isn't a knock-on change.
 - A deleted removals.json doesn't stop a publish.
-- If removals.json is damaged, every command but `init` exits with 1, since even `save` needs the withdrawn numbers. `publish` and `recover` still finish or discard an interrupted publish first.
+- If removals.json is damaged, every command but `init` exits with 1, since even `save` needs the withdrawn numbers. `publish` and `recover` still discard an interrupted publish first.
+- Recovery finishes an edition whose withdrawn wording was approved again, or whose retired entry was reinstated.
+- Once anything has been withdrawn or retired, recovery can't tell about an edition that can't be read, or whose contents.txt is missing or cut short. Nor can it about numbers that were ever withdrawn, unless the entry's pages are those of a wording in approvals/ that's approved again, and of no withdrawn one there.
 - While an interrupted publish waits to be finished, `status` and `history` go by the edition that readers have. `recover` and `publish` check the one that they finish, so they may name other lost pairs.
 - Material is measured in words of unpublished wording. A revised entry counts whole, however little of it changed.
 - An entry that either of two translations would let out is counted under neither.

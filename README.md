@@ -73,7 +73,7 @@ editions/2/                    en/, fr/, and contents.txt, which lists the pairs
 live -> editions/2             the one link that's flipped
 ```
 
-An edition is written to editions/staging, synced, and only then given its number. After a crash, one that got its number is finished, and any other is discarded. A program that reads many pages, as a mirror does, should follow `live` once. Old editions are kept for such readers, and you may delete them.
+An edition is written to editions/staging, synced, and only then given its number. After a crash, one that didn't get its number is discarded. One that did is finished, unless it has a withdrawn wording or a retired entry, or recovery can't tell whether it does. Then it's discarded too, but its folder stays, so the next edition takes the following number. A program that reads many pages, as a mirror does, should follow `live` once. Old editions are kept for such readers, and you may delete them.
 
 ## Publishing one entry ahead of the rest
 
@@ -110,9 +110,7 @@ If any other entry would be left out or go back to an older pair, the command na
 
 Withdrawn numbers are never given out again. Approving them again brings back only the wording that's approved then. The list asks for a revision in place of that approval, and asks whatever refers to a retired entry to drop the reference.
 
-Restoring or deleting files in approvals/ undoes no withdrawal or retirement, and nothing is published while removals.json is damaged. There are two limits:
-- Recovery finishes an interrupted publish just as it was staged, even with a pair that was withdrawn since, or an entry that was retired since. `status` doesn't look ahead to that edition. `publish` goes straight on to replace it, but after `recover` it stays live until you publish.
-- Deleting removals.json, or restoring an older copy of it, undoes what it recorded, and that isn't noticed. So back it up with the rest.
+Restoring or deleting files in approvals/ undoes no withdrawal or retirement, and nothing is published or finished while removals.json is damaged. There's one limit. Deleting removals.json, or restoring an older copy of it, undoes what it recorded, and that isn't noticed. So back it up with the rest.
 
 ## Lost approvals
 
@@ -132,7 +130,8 @@ The proofs follow a wording from `approve` to the files that are staged. They ta
 - Garbled text is never saved or approved, and no other text is taken for garbled. That a garbled pair from an earlier version still reads, and how its drafts are listed, are only tested.
 
 **Withdrawing and retiring**
-- No edition is staged with an entry that removals.json has as retired, or a wording that it has as withdrawn, with or without `--accept-loss`. But recovery may finish an edition that was staged before the withdrawal or retirement. If the `publish` or `publish --only` that finished it is then refused, that edition stays live.
+- No edition is staged with an entry that removals.json has as retired, or a wording that it has as withdrawn, with or without `--accept-loss`.
+- Once that file records anything, recovery only finishes an edition whose contents.txt lists every entry that has a page, and none that's retired. Where the listed numbers were ever withdrawn, the entry's two pages are those of a wording that isn't withdrawn now. Reading those pages is only tested, and so is finishing an edition that has nothing taken back.
 - If removals.json can't be read or fails its check, it's never taken for an empty record.
 - That file only changes as the command line asked. A withdrawal covers every wording with its numbers, and only an approval of that very wording lets one in again. An entry is retired until it's reinstated, and nothing is approved for it meanwhile.
 - Without `--accept-knock-on`, nothing is withdrawn or retired unless every other entry would get the same pair as before. That's checked on every call, by assembling both editions.
@@ -167,7 +166,7 @@ The proofs follow a wording from `approve` to the files that are staged. They ta
 - It then syncs them, makes the link `next`, renames the staging to an unused number, and renames `next` over `live`. Each step is durable before the following one.
 - No command removes `live` or moves it away. It's only ever replaced, by that one rename. Nothing is removed but `next` and the staging.
 - Only `publish` stages an edition, only it and `recover` flip the link, and `status` and `history` change nothing. Opening the workspace to change it takes its lock exclusively. That the lock is held to the end is only tested.
-- Every publish recovers first. Recovery flips the link if `next` leads to an edition that exists, and otherwise removes `next` and then the staging. It never discards a staging that got its number.
+- Every publish recovers first. Recovery either flips the link to an edition that exists, or removes `next` and then the staging. It only discards one that got its number if the check for withdrawals and retirements didn't pass.
 - A plain `publish` only calls the live edition current if it has every file that would be staged, byte for byte. That it notices an extra file is only tested.
 - That these steps are enough, whenever a crash comes, is only tested.
 

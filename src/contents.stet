@@ -36,6 +36,9 @@ pub fn decode(saved: [u8]) -> Set<Listing> {
   Set.of(saved.utf8_lossy().lines().filter_map(line => Listing.parse(line)))
 }
 
+// What's left of such a line may pass for another pair, as "fr 1" is left of "fr 12".
+pub fn ends_mid_line(saved: [u8]) -> Bool { saved.last() is some(byte) and byte != '\n' }
+
 fn Listing.line(self) -> Text { "{@id} en {@english} = fr {@french}" }
 
 fn Listing.parse(line: Str) -> Listing? {

@@ -10,9 +10,10 @@
 // never changed or removed, since a reader may still be in it.
 import file_details
 import io
+import ./approvals
 import ./contents { Listing }
 import ./edition { Edition }
-import ./entry { Language }
+import ./entry { Id, Language }
 import ./pages { Files }
 import ./pair { Pair }
 import ./removal_file
@@ -122,24 +123,31 @@ spec fn is_edition(number: Int, staged: Site) -> Bool {
     read_from == number and identical(files, staged.files)
   })
     and any io.Folder.read(_, path, _) returned saved {
-      path == contents_of(number) and identical(staged.listed, contents.decode(saved))
+      path == contents_of(number)
+        and contents.decode(saved) returns _
+        and identical(staged.listed, contents.decode(saved))
     }
 }
 
-// Whether each entry is listed, and isn't retired. If its numbers were ever withdrawn, its pages
-// have to be those of a wording that has been approved since.
 spec fn has_nothing_taken_back(staged: Site, removed: Removals) -> Bool {
   (every id in staged.entries {
     any listing in staged.listed { listing.id == id }
-  })
-    and every listing in staged.listed {
-      not removed.is_retired(listing.id)
-        and if removed.withdrawals.has(listing) {
-          any kept: Pair {
-            staged.shows(listing.id, kept) and not removals.is_barred(removed, listing.id, kept)
-          }
-        }
+  }) and every listing in staged.listed { may_go_out(listing, staged, removed) }
+}
+
+// Whether the entry isn't retired. If its numbers were ever withdrawn, its pages have to be those
+// of a wording that has been approved since.
+spec fn may_go_out(listing: Listing, staged: Site, removed: Removals) -> Bool {
+  not removed.is_retired(listing.id)
+    and if removed.withdrawals.has(listing) {
+      any kept: Pair { is_shown_and_allowed(listing.id, kept, staged, removed) }
     }
+}
+
+spec fn is_shown_and_allowed(id: Id, kept: Pair, staged: Site, removed: Removals) -> Bool {
+  staged.shows(id, kept) returns _
+    and staged.shows(id, kept)
+    and not removals.is_barred(removed, id, kept)
 }
 
 spec fn was_cleared(number: Int) -> Bool {
@@ -150,7 +158,8 @@ spec fn was_cleared(number: Int) -> Bool {
   }
 }
 
-// Finishes or discards what an interrupted publish left. It may be interrupted itself.
+// Finishes or discards what an interrupted publish left. It may be interrupted itself. A discarded
+// edition that got its number keeps its folder.
 pub fn recover(space: Workspace) -> Recovery {
   claim never uses files except [
     files.read,
@@ -181,10 +190,14 @@ pub fn recover(space: Workspace) -> Recovery {
     }
   }
 
-  // A whole staging is never discarded, and nothing but the staging and its link is removed.
+  // A whole staging is only discarded if it wasn't cleared, and nothing but the staging and its
+  // link is removed.
   claim before io.Folder.remove(_, path, durable) {
     path == next_link and durable and any linked_edition(_, link) returned staged {
-      link == next_link and if staged is some(number) { was_found(number, false) }
+      link == next_link
+        and if staged is some(number) {
+          was_found(number, false) or is_cleared(number: number) returned false or is_cleared failed
+        }
     }
   }
 
@@ -205,15 +218,56 @@ pub fn recover(space: Workspace) -> Recovery {
   staged = linked_edition(folder, next_link)
   if staged is some(number) and folder.exists(path_of(number)) {
     _ = linked_edition(folder, live_link)  // This fails if `live` has become something else.
-    folder.sync(workspace.editions)        // The crash may have come before step 3 was durable.
-    folder.rename(next_link, live_link)
-    return :finished(number)
+
+    // If there's no telling, discarding is safe, since the next publish makes the edition afresh.
+    if (is_cleared(space, number) catch _ { false }) {
+      removal_file.make_durable(space)
+      folder.sync(workspace.editions)  // The crash may have come before step 3 was durable.
+      folder.rename(next_link, live_link)
+      return :finished(number)
+    }
   }
 
   was_interrupted = staged is not none or folder.exists(staging)
   folder.remove(next_link)  // Even with no link, this syncs, in case step 4 wasn't durable.
   folder.remove_tree(staging)
   if was_interrupted { :discarded } else { :not_needed }
+}
+
+// Whether the edition is known to have no withdrawn wording and no retired entry.
+fn is_cleared(space: Workspace, number: Int) -> Bool {
+  claim if succeeds and result { was_cleared(number) }
+
+  removed = removal_file.load(space)
+  if removed == Removals() { return true }
+  saved = space.folder.read(contents_of(number))
+  staged = Site(contents.decode(saved), pages_of(space.folder, number))
+  if contents.ends_mid_line(saved) or not staged.lists_every_entry() { return false }
+  for listing in staged.listed {
+    invariant every done in staged.listed { _rest.has(done) or may_go_out(done, staged, removed) }
+
+    if removed.is_retired(listing.id) { return false }
+    if removed.withdrawals.has(listing) {
+      recorded = approvals.load_if_any(space, listing.id)
+      if not is_approved_again(listing.id, recorded, staged, removed) { return false }
+    }
+  }
+
+  prove is_edition(number, staged)
+  prove has_nothing_taken_back(staged, removed)
+  true
+}
+
+// One pair of numbers may stand for several wordings, and some of those may give the same pages.
+fn is_approved_again(id: Id, recorded: [Pair], staged: Site, removed: Removals) -> Bool {
+  claim if result {
+    any kept in recorded {
+      staged.shows(id, kept) and not removals.is_barred(removed, id, kept)
+    }
+  }
+
+  recorded.any(candidate => staged.shows(id, candidate) and removed.allows(id, candidate))
+    and recorded.all(candidate => removed.allows(id, candidate) or not staged.shows(id, candidate))
 }
 
 spec fn was_staged(name: Str, text: Str) -> Bool {

@@ -473,6 +473,10 @@ fn send_ahead(space: Workspace, id: Id) -> Text {
     fail Refusal { message: report.obstacle_refusal(obstacle, shown.listed, removed) }
   }
 
+  prove every other, kept in chosen.pairs {
+    not removed.is_retired(other) and not removals.is_barred(removed, other, kept)
+  }
+
   report.published_alone(live.publish(space, chosen), Listing.of(id, wanted))
 }
 

@@ -2031,3 +2031,77 @@ test "recovery discards an edition with a wording or an entry that was taken bac
     expect both("publish").starts_with("Edition 3 is now live")
   })
 }
+
+test "recovery finishes an edition that nothing is taken back from any more" with scenarios {
+  with_workspace(() => {
+    publish_three()
+    interrupt_new_hours()
+    match each(0..4) {
+      0 => for command in ["withdraw", "approve"] { _ = both("{command} hours --en 2 --fr 2") }
+      1 => for command in ["retire", "reinstate"] { _ = both("{command} hours") }
+      2 => {
+        _ = both("withdraw hours --en 1 --fr 1")
+        remove_file("guide/approvals/section-hours.json")
+      }
+      else => remove_file("guide/editions/2/contents.txt")  // Nothing was ever taken back.
+    }
+
+    expect both("recover").starts_with("Finished an interrupted publish of edition 2.\n")
+    expect live_files()["en/section-hours.html"].contains("We open at 3.")
+  })
+}
+
+test "recovery discards an edition if it can't tell what was taken back from it" with scenarios {
+  set_time_limit(120s)
+  with_workspace(() => {
+    publish_three()
+    before = live_files()
+    write_file("guide/drafts/section-hours/fr-11.txt", "Heures")
+    save_both("hours", "Hours\n\nWe open at 3.\n", "Heures\n\nNous ouvrons à 3 h.\n")
+    _ = both("approve hours --en 2 --fr 12")
+    _ = both("publish")
+    rewind_to_step(3)
+    _ = both("withdraw hours --en 2 --fr 12")
+
+    first_lines = "apply en 1 = fr 1\nfees en 1 = fr 1\n"
+    match each(0..5) {
+      0 => plant(each(Stray.all), "removals.json")
+      1 => plant(each(Stray.all), each("editions/2", "editions/2/contents.txt"))
+      2 => remove_file("guide/editions/2/contents.txt")
+      3 => write_file("guide/editions/2/contents.txt", first_lines + each("", "hours en 2 = fr 1"))
+      else => {
+        // This wording has the very pages of the withdrawn one.
+        write_file("guide/drafts/section-hours/en-2.txt", "Hours\nWe open at 3.")
+        _ = both("approve hours --en 2 --fr 12")
+        if each(false, true) { write_file("guide/approvals/section-hours.json", "damaged") }
+      }
+    }
+
+    expect run_command("guide recover").stdout.starts_with(discarded)
+    expect live_files() == before and not names_in("guide").contains("next")
+  })
+}
+
+test "no failure lets recovery finish an edition with a withdrawn wording" with scenarios {
+  set_time_limit(120s)
+  with_workspace(() => {
+    publish_three()
+    before = live_files()
+    interrupt_new_hours()
+    _ = both("withdraw hours --en 2 --fr 2")
+    _ = simulate(() => run_command("guide recover"))
+    expect live_files() == before
+    _ = both("recover")
+    expect live_files() == before
+  })
+}
+
+test "recovery takes turns with a withdrawal" with scenarios {
+  set_time_limit(120s)
+  with_workspace(() => {
+    approve_both("hours", 1, "Hours", "Heures")
+    _ = both("publish")
+    interrupt_new_hours()
+    check_concurrent("guide recover", "guide withdraw hours --en 2 --fr 2")
+  })
+}

@@ -165,7 +165,7 @@ pub fn Removals.remaining_pairs(self, id: Id, take pairs: List<Pair>) -> List<Pa
   pairs
 }
 
-fn Removals.allows(self, id: Id, candidate: Pair) -> Bool {
+pub fn Removals.allows(self, id: Id, candidate: Pair) -> Bool {
   claim result == not is_barred(self, id, candidate)
 
   since = @withdrawals.get(Listing.of(id, candidate)) else return true

@@ -46,6 +46,14 @@ fn titles_in(files: PageFiles) -> Map<Address, Text> {
   titles
 }
 
+pub fn Site.lists_every_entry(self) -> Bool {
+  claim result == every id in @entries {
+    any listing in @listed { listing.id == id }
+  }
+
+  Set.of(@listed.map(listing => listing.id)).has_all(@entries)
+}
+
 // Whether readers have this very pair, with its numbers and its wording, in both languages.
 pub fn Site.shows(self, id: Id, candidate: Pair) -> Bool {
   claim if result {
