@@ -2105,3 +2105,33 @@ test "recovery takes turns with a withdrawal" with scenarios {
     check_concurrent("guide recover", "guide withdraw hours --en 2 --fr 2")
   })
 }
+
+// Puts the link `next` back, as restoring missing files from a backup may.
+fn restore_next(target: Str) {
+  main_host().run_function(() => {
+    folder = io.Folder.open_to_edit("guide")
+    file_details.make_symlink_below(folder, "next", target)
+    folder.sync()
+  })
+}
+
+test "a restored link doesn't take readers back to an old edition" with scenarios {
+  with_workspace(() => {
+    publish_three()
+    interrupt_new_hours()
+    _ = both("recover")
+    approve_both("fees", 2, "Fees\n\n$9", "Droits\n\n9 $")
+    expect both("publish").starts_with("Edition 3 is now live")
+    before = live_files()
+
+    restore_next("editions/{each(2, 3)}")
+    if each(false, true) {
+      expect both("publish --only hours") == "{discarded}hours (en 2 = fr 2) is already live.\n"
+    } else {
+      expect both("recover").starts_with("{discarded}Edition 3 is still current")
+    }
+
+    expect live_files() == before and names_in("guide/editions") == "1 2 3"
+    expect both("recover").starts_with("No publish was interrupted.\n")
+  })
+}
