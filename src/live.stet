@@ -117,6 +117,12 @@ spec fn was_found(number: Int, answer: Bool) -> Bool {
   any io.Folder.exists(_, path) returned found { path == path_of(number) and found == answer }
 }
 
+spec fn is_above_live(number: Int) -> Bool {
+  any linked_edition(_, link) returned linked {
+    link == live_link and if linked is some(current) { number > current }
+  }
+}
+
 // Whether this is what the edition's own files were read as.
 spec fn is_edition(number: Int, staged: Site) -> Bool {
   (any pages_of(_, read_from) returned files {
@@ -181,7 +187,12 @@ pub fn recover(space: Workspace) -> Recovery {
       }
   }
 
-  claim before io.Folder.rename(_, _, _, _, _) { linked_edition(link: live_link) returned _ }
+  // Readers never go back to an older edition.
+  claim before io.Folder.rename(_, _, _, _, _) {
+    any linked_edition(_, link) returned some(number) {
+      link == next_link and is_above_live(number)
+    }
+  }
 
   // Readers never get a withdrawn wording or a retired entry from it, even after a power cut.
   claim before io.Folder.rename(_, _, _, _, _) {
@@ -324,6 +335,11 @@ pub fn publish(space: Workspace, chosen: Edition) -> Published {
             and io.Folder.rename(from: staging, to: path_of(number)) returned _
         }
     }
+  }
+
+  // Readers never go back to an older edition.
+  claim before file_details.make_symlink_below(_, _, to) {
+    any unused_number(_, _) returned number { to == path_of(number) and is_above_live(number) }
   }
 
   // It only writes and removes in the staging, and removes nothing once the link is made.

@@ -415,6 +415,7 @@ type Action =
   | publish(accept_loss: Bool)
   | publish_only(Place)
   | interrupt_publish  // It stops just before the switch.
+  | restore_next       // It puts back the link that the last interrupted publish left.
   | recover
 
 type Actions = List<Action> where it.size <= 12
@@ -435,7 +436,8 @@ type Model {
   texts: Map<(Place, Language), List<ModelText>> = Map(),
   pairs: List<ModelPair> = [],
   live: List<ModelPair> = [],
-  waiting: List<ModelPair>? = none,  // the edition that an interrupted publish left
+  interrupted: (Int, List<ModelPair>)? = none,  // the last such edition's number and pairs
+  has_next: Bool = false,
   ever_approved: List<ModelPair> = [],
   taken_back: List<ModelPair> = [],  // each wording that was withdrawn, and not approved since
   withdrawn: Set<(Place, (Int, Int))> = Set(),  // the same for each pair of numbers
@@ -601,42 +603,50 @@ fn Model.publish_only(edit self, entry: Place) {
 }
 
 fn Model.interrupt_publish(edit self) {
-  was = live_target()
+  was = live_number()
   _ = both("publish --accept-loss")
-  if live_target() == was { return }
-  @waiting = @edition().values().sorted_by(shown => shown.entry)
+  if live_number() == was { return }
+  @interrupted = (live_number(), @edition().values().sorted_by(shown => shown.entry))
+  @has_next = true
   main_host().run_function(() => {
     folder = io.Folder.open_to_edit("guide")
     folder.rename("live", "next")
-    if was is some(target) { file_details.make_symlink_below(folder, "live", target) }
+    if was > 0 {
+      file_details.make_symlink_below(folder, "live", "editions/{was}")
+    }
+
     folder.sync()
   })
 }
 
 // Returns whether readers get the edition that was waiting.
 fn Model.recover(edit self) -> Bool {
-  staged = @waiting.take() else return false
+  (number, staged) = @interrupted else return false
+  if not replace(edit @has_next, false) { return false }
 
   // If numbers were ever withdrawn, only an approval can tell which wording they stand for.
-  is_cleared = staged.all(
-    shown => not @retired.has(shown.entry)
-      and (not @ever_withdrawn.has(shown.key()) or @remaining().any(kept => kept.is_same(shown)))
-  )
+  is_finished = number > live_number()
+    and staged.all(
+      shown => not @retired.has(shown.entry)
+        and (not @ever_withdrawn.has(shown.key()) or @remaining().any(kept => kept.is_same(shown)))
+    )
 
-  expect both("recover").starts_with(if is_cleared { "Finished" } else { discarded })
-  if is_cleared {
+  expect both("recover").starts_with(if is_finished { "Finished" } else { discarded })
+  if is_finished {
     @live = staged
     @check_live()
   }
 
-  is_cleared
+  is_finished
 }
 
-fn live_target() -> Text? {
+// Returns 0 if nothing is live.
+fn live_number() -> Int {
   main_host().run_function(() => {
     folder = io.Folder.open_to_read("guide")
-    _ = folder.stat("live") else return none
-    file_details.link_target_in(folder, "live").utf8_lossy()
+    if folder.stat("live") is none { return 0 }
+    target = file_details.link_target_in(folder, "live").utf8_lossy()
+    target.trim_prefix("editions/").to_int() else panic("`live` leads to an edition")
   })
 }
 
@@ -717,6 +727,10 @@ fn check_against_model(actions: [Action]) {
           if model.live != was { published = live_files() }
         }
         :interrupt_publish => model.interrupt_publish()
+        :restore_next => if model.interrupted is some((number, _)) and not model.has_next {
+          restore_next("editions/{number}")
+          model.has_next = true
+        }
         :recover => {}
       }
 
@@ -788,7 +802,7 @@ test "the same holds while an interrupted publish waits" (
   ]
   if is_edited { start.push(:edit_in_place(entry, :fr, number, none)) }
   if each(false, true) { start.push(:approve(entry, number, number)) }
-  check_against_model(start + actions)
+  check_against_model(start + actions + [:restore_next])
 }
 
 test "recovery doesn't replace something else that's named live either" with scenarios {
