@@ -19,7 +19,7 @@ None.
 13. After a crash, a `withdraw`, `retire` or `reinstate` has happened wholly or not at all, and one that reported success survives a power cut.
 14. `publish --only` changes no other entry's wording, apart from the title shown in links to the named one, and it adds or takes down no other entry.
 15. A plain `publish` gives readers the same pages as if `--only` had never been used, unless it's refused because a pair that only `--only` made live is lost, as any other can be.
-16. Recovery never switches readers to an edition with a withdrawn wording or a retired entry.
+16. Recovery never switches readers to an older edition, or to one with a withdrawn wording or a retired entry.
 
 ## Other rules that a user would notice
 - Saving the same text as the latest revision adds no revision.
@@ -35,6 +35,7 @@ None.
 - A change in a link's words alone isn't a knock-on change.
 - A deleted removals.json doesn't stop a publish.
 - If removals.json is damaged, every command but `init` exits with 1, since even `save` needs the withdrawn numbers. `publish` and `recover` still discard an interrupted publish first.
+- While there's no link `live`, no edition counts as older than the live one.
 - Recovery finishes an edition whose withdrawn wording was approved again, or whose retired entry was reinstated.
 - Once anything has been withdrawn or retired, recovery can't tell about an edition that can't be read, or whose contents.txt is missing or cut short. Nor can it about numbers that were ever withdrawn, unless the entry's pages are those of a wording in approvals/ that's approved again, and of no withdrawn one there.
 - While an interrupted publish waits to be finished, `status` and `history` go by the edition that readers have. `recover` and `publish` check the one that they finish, so they may name other lost pairs.

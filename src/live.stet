@@ -6,8 +6,9 @@
 // 3. Rename editions/staging to editions/8.
 // 4. Rename `next` over `live`.
 //
-// So after a crash, the staging is whole exactly if `next` leads somewhere. A numbered edition is
-// never changed or removed, since a reader may still be in it.
+// So after a crash, the staging is whole exactly if `next` leads somewhere. But it may be out of
+// date by then, or `next` may have come from a backup. A numbered edition is never changed or
+// removed, since a reader may still be in it.
 import file_details
 import io
 import ./approvals
@@ -123,6 +124,10 @@ spec fn is_above_live(number: Int) -> Bool {
   }
 }
 
+spec fn is_superseded(number: Int) -> Bool {
+  any linked_edition(_, link) returned some(current) { link == live_link and number <= current }
+}
+
 // Whether this is what the edition's own files were read as.
 spec fn is_edition(number: Int, staged: Site) -> Bool {
   (any pages_of(_, read_from) returned files {
@@ -201,13 +206,16 @@ pub fn recover(space: Workspace) -> Recovery {
     }
   }
 
-  // A whole staging is only discarded if it wasn't cleared, and nothing but the staging and its
-  // link is removed.
+  // A whole staging is only discarded if it's superseded or wasn't cleared, and nothing but the
+  // staging and its link is removed.
   claim before io.Folder.remove(_, path, durable) {
     path == next_link and durable and any linked_edition(_, link) returned staged {
       link == next_link
         and if staged is some(number) {
-          was_found(number, false) or is_cleared(number: number) returned false or is_cleared failed
+          was_found(number, false)
+            or is_superseded(number)
+            or is_cleared(number: number) returned false
+            or is_cleared failed
         }
     }
   }
@@ -228,10 +236,11 @@ pub fn recover(space: Workspace) -> Recovery {
   folder = space.folder
   staged = linked_edition(folder, next_link)
   if staged is some(number) and folder.exists(path_of(number)) {
-    _ = linked_edition(folder, live_link)  // This fails if `live` has become something else.
+    current = linked_edition(folder, live_link)
+    is_newer = if current is some(shown) { number > shown } else { true }
 
     // If there's no telling, discarding is safe, since the next publish makes the edition afresh.
-    if (is_cleared(space, number) catch _ { false }) {
+    if is_newer and (is_cleared(space, number) catch _ { false }) {
       removal_file.make_durable(space)
       folder.sync(workspace.editions)  // The crash may have come before step 3 was durable.
       folder.rename(next_link, live_link)
