@@ -2149,3 +2149,29 @@ test "a restored link doesn't take readers back to an old edition" with scenario
     expect both("recover").starts_with("No publish was interrupted.\n")
   })
 }
+
+test "a restore doesn't give the live pair's numbers to its correction" with scenarios {
+  with_workspace(() => {
+    publish_three()
+    backup = read_file(fees_approvals) else panic("it was just approved")
+    approve_both("fees", 2, "Fees\n\nThe fee is $90.\n", "Droits\n\nLes droits sont de 90 $.\n")
+    _ = both("publish")
+    write_file(fees_approvals, backup)
+    for name in ["en-2.txt", "fr-2.txt"] { remove_file("guide/drafts/section-fees/{name}") }
+
+    expect both("save fees en -", "Fees\n\nThe fee is $9.\n") == "Saved fees as en 3.\n"
+    expect both("save fees fr -", "Droits\n\nLes droits sont de 9 $.\n") == "Saved fees as fr 3.\n"
+    _ = both("approve fees --en 3 --fr 3")
+    expect both("history fees") == "en 3 = fr 3: approved\nen 1 = fr 1: approved\n"
+    expect refusal("publish").contains("lost their approval: fees (en 2 = fr 2).")
+
+    expect both("withdraw fees --en 2 --fr 2") == "Withdrew fees (en 2 = fr 2).\n"
+    expect both("publish") == """
+      Edition 3 is now live, with 3 sections and 0 terms in both languages.
+
+      No translations are outstanding.
+
+      """
+    expect live_files()["en/section-fees.html"].contains("$9.")
+  })
+}
