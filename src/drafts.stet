@@ -3,6 +3,7 @@ import io
 import ./edition { Approved }
 import ./entry { Id, Language }
 import ./holdups { Draft, Latest }
+import ./live
 import ./pair { Number, Pair, Revision }
 import ./removals { Removals }
 import ./wording { Wording }
@@ -65,6 +66,17 @@ pub fn save(
       listing.id != id
         or listing.number(language) < result.number
         or (listing.number(language) == result.number and not result.is_new)
+    }
+  }
+
+  // And for the one that readers have, even if every other trace of it is gone.
+  claim if succeeds {
+    live.listed_pairs failed or any live.listed_pairs(_) returned listed {
+      every listing in listed {
+        listing.id != id
+          or listing.number(language) < result.number
+          or (listing.number(language) == result.number and not result.is_new)
+      }
     }
   }
 
