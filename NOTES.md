@@ -20,10 +20,11 @@ None.
 14. `publish --only` changes no other entry's wording, apart from the title shown in links to the named one, and it adds or takes down no other entry.
 15. A plain `publish` gives readers the same pages as if `--only` had never been used, unless it's refused because a pair that only `--only` made live is lost, as any other can be.
 16. Recovery never switches readers to an older edition, or to one with a withdrawn wording or a retired entry.
+17. A new revision never gets a number that its entry's live pair has in that language, so long as the live edition can be read.
 
 ## Other rules that a user would notice
 - Saving the same text as the latest revision adds no revision.
-- Deleting a draft's file doesn't withdraw its approval. An approved number is never given out again, even once it's withdrawn, and drafts that are numbered below the newest pair's aren't listed.
+- Deleting a draft's file doesn't withdraw its approval. A number isn't given out again while it's live, approved or withdrawn, and drafts that are numbered below the newest pair's aren't listed.
 - A revision that's edited in place counts as unpaired. Its approved wording stays live until it's approved again, which records the file as it stands then.
 - Of an entry's pairs, the newest is the one whose revision numbers add up to more, and on a tie the one approved later.
 - While an entry's newest pair is held back, its newest older pair whose references are all ready stands in. An entry with no such pair is left out.
@@ -46,7 +47,7 @@ None.
 - Entries that refer to each other go live together.
 - If a file in approvals/ is damaged, or a pair in it no longer matches its checksum, nothing is published, withdrawn or retired, every command on that entry is refused, and what's live stays.
 - Each pair has its own checksum, so reordering whole pairs in a file isn't noticed.
-- If the live edition's contents.txt is missing or isn't a plain file, or the edition's folder isn't a folder, nothing counts as lost, and `publish --only` refuses. A line that isn't a pair, spelled as `both` writes one, is passed over. If the file can't be read, as when permission is denied, `status` and `recover` exit with 1, and a publish needs `--accept-loss`.
+- If the live edition's contents.txt is missing or isn't a plain file, or the edition's folder isn't a folder, nothing counts as lost, and `publish --only` refuses. A line that isn't a pair, spelled as `both` writes one, is passed over. If the file can't be read, as when permission is denied, `status` and `recover` exit with 1, and a publish needs `--accept-loss`. `save` still works.
 - A plain publish replaces a live edition whose files were changed, added to or removed, or whose folder is no longer a folder.
 - `publish --only` tells which wording readers have from the live pages, since one pair of numbers can have several. If two approved wordings give the very same pages, the later one counts as live.
 - `publish --only` repairs the named entry's pages and the contents pages, and drops stray files. It refuses if another entry's page was changed or removed, or isn't in contents.txt.

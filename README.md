@@ -118,13 +118,15 @@ The live pairs are those that live/contents.txt lists. One has lost its approval
 
 The check has two limits. Pairs are told apart by their numbers alone, so an approval of other wording under the same numbers passes for the live one, though `publish --only` won't put it in another entry's place. And the loss of a pair that isn't live goes unnoticed.
 
+A new revision is numbered above its entry's live pair, as well as its drafts, approvals and withdrawals. So after a restore, a correction gets new numbers, and approving it leaves the live pair lost until you restore it, withdraw it or accept the loss. The limit is that numbers that are neither live nor recorded any more can come again, such as those of an older edition, or of one that waits to be finished. So can the live ones while live/contents.txt can't be read, since saving still works then.
+
 ## What's proved, and what's tested
 
 The proofs follow a wording from `approve` to the files that are staged. They take for granted that the disk gives back what was saved, and that a rename or a sync does what it says. They say nothing of a command that panics or runs out of memory, except that it too keeps to the rules on what's written and in what order.
 
 **Saving and approving**
 - No command replaces or removes a draft. A save that succeeds has synced its text as a revision of the entry and the language that the command line named. Reading that text in, and printing the revision's number, are only tested.
-- A new revision is numbered above every one in its language that has a recorded approval or withdrawal, even if their drafts are gone.
+- A new revision is numbered above every one in its language that has a recorded approval or withdrawal, even if their drafts are gone. It's also above the entry's pair in live/contents.txt, unless that can't be read.
 - A pair is only recorded by `approve`, and holds the English and French revisions that the command line named, as they were read then.
 - A new approval keeps all of the entry's earlier ones, in order, and adds nothing else. If the saved file is accepted, it reads back as the same numbers and text. That it's accepted is only tested.
 - Garbled text is never saved or approved, and no other text is taken for garbled. That a garbled pair from an earlier version still reads, and how its drafts are listed, are only tested.

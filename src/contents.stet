@@ -56,6 +56,22 @@ fn Listing.parse(line: Str) -> Listing? {
   if line == listing.line() { listing } else { none }
 }
 
+// Returns 0 if none of these is the entry's.
+pub fn highest_number(listings: [Listing], id: Id, language: Language) -> Int {
+  claim result >= 0 and every listing in listings {
+    if listing.id == id {
+      (if language is :en { listing.english } else { listing.french }) <= result
+    }
+  }
+
+  var highest = 0
+  for listing in listings {
+    if listing.id == id { highest = max(highest, listing.number(language)) }
+  }
+
+  highest
+}
+
 // Whether its entry has an approved pair with its two numbers.
 pub spec fn is_approved(listing: Listing, approved: Approved) -> Bool {
   approved.has(listing.id) and any kept in approved[listing.id] {

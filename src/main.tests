@@ -2175,3 +2175,33 @@ test "a restore doesn't give the live pair's numbers to its correction" with sce
     expect live_files()["en/section-fees.html"].contains("$9.")
   })
 }
+
+test "each language of each entry goes by its own live number" with scenarios {
+  with_workspace(() => {
+    save_both("fees", "Fees", "Droits")
+    _ = both("save fees en -", "Charges")
+    _ = both("approve fees --en 2 --fr 1")
+    _ = both("publish")
+    remove_file(fees_approvals)
+    expect both("save fees en -", "Charges") == "Already saved fees as en 2.\n"
+
+    main_host().run_function(() => io.remove_tree("guide/drafts/section-fees"))
+    expect save_fees(:en, "Charges") == 3 and save_fees(:fr, "Droits") == 2
+    expect both("save term:fees en -", "fees") == "Saved term:fees as en 1.\n"
+  })
+}
+
+test "saving still works if the live edition can't be read" with scenarios {
+  with_workspace(() => {
+    approve_both("fees", 1, "Fees", "Droits")
+    _ = both("publish")
+    if each(false, true) {
+      plant(each(Stray.all), each("live", "editions/1", "editions/1/contents.txt"))
+    } else {
+      main_host().edit_disk(disk => disk.denied.push("guide/editions/1/contents.txt"))
+      expect refusal("status").ends_with("access is denied")
+    }
+
+    expect both("save fees en -", "Charges") == "Saved fees as en 2.\n"
+  })
+}

@@ -112,12 +112,7 @@ pub fn Removals.highest_number(self, id: Id, language: Language) -> Int {
     }
   }
 
-  var highest = 0
-  for listing, _ in @withdrawals {
-    if listing.id == id { highest = max(highest, listing.number(language)) }
-  }
-
-  highest
+  contents.highest_number(@withdrawals.keys(), id, language)
 }
 
 // Whether a live pair still has an approval that counts, or else was taken back on purpose.
