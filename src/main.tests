@@ -2205,3 +2205,43 @@ test "saving still works if the live edition can't be read" with scenarios {
     expect both("save fees en -", "Charges") == "Saved fees as en 2.\n"
   })
 }
+
+// Changes a page of the live edition by hand.
+fn patch(name: Str, from: Str, to: Str) {
+  text = live_files()[name]
+  expect text.contains(from)
+  write_file("guide/editions/{live_number()}/{name}", text.replace(from, to))
+}
+
+fn approve_new_fee() {
+  approve_both(
+    "fees",
+    2,
+    "Fees for 2027\n\nThe fee is $9.\n",
+    "Droits pour 2027\n\nLes droits sont de 9 $.\n",
+  )
+}
+
+test "a patched title doesn't stop the entry's own publish, which repairs it" with scenarios {
+  with_workspace(() => {
+    publish_three()
+    repaired = with_new_fee(live_files())
+    patch("en/section-fees.html", "Fees", "Fees for 2027")
+    approve_new_fee()
+    expect both("publish --only fees") == "Published fees (en 2 = fr 2) in edition 2.\n"
+    expect live_files() == repaired
+
+    for name in ["en/section-fees.html", "en/index.html"] {
+      patch(name, "Fees for 2027", "New fees")
+    }
+
+    (start, _) = repaired["fr/section-fees.html"].cut_text("ts pour 2027")
+    write_file("guide/editions/2/fr/section-fees.html", start)
+    expect both("publish --only fees") == "Published fees (en 2 = fr 2) in edition 3.\n"
+    expect live_files() == repaired
+
+    patch("fr/index.html", "Heures", "Horaire")
+    expect both("publish --only fees") == "Published fees (en 2 = fr 2) in edition 4.\n"
+    expect live_files() == repaired
+  })
+}
