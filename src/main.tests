@@ -2245,3 +2245,105 @@ test "a patched title doesn't stop the entry's own publish, which repairs it" wi
     expect live_files() == repaired
   })
 }
+
+type Permille = Int where 0 <= it < 1000
+
+type Damage =
+  | untouched
+  | removed
+  | retitled(Place)  // to a new title, the one that's coming, or the words of rebate's link
+  | cut_in_title
+  | cut(Permille)
+
+fn damage_page(name: Str, title: Str, damage: Damage) {
+  (path, text) = ("guide/editions/1/{name}", read_file("guide/editions/1/{name}") else "")
+  match damage {
+    :untouched => {}
+    :removed => remove_file(path)
+    :retitled(at) => {
+      coming = if name.starts_with("en/") { "Fees for 2027" } else { "Droits pour 2027" }
+      write_file(path, text.replace(">{title}<", ">{["Patched", coming, "Charges"][at]}<"))
+    }
+    :cut_in_title => write_file(path, "{text.cut_text(">{title}<").0}>{title.first_bytes(2)}")
+    :cut(share) => write_file(path, text.bytes[..text.size * share / 1000])
+  }
+}
+
+// What becomes of the pair that readers have for fees.
+type Succession = superseded | withdrawn | edited_in_place
+
+// Leaves apply, fees, hours and rebate live, and returns what `publish --only fees` should give
+// readers. rebate has a wording waiting under its live numbers, which differs only in its link.
+fn prepare_fee_change(succession: Succession) -> Map<Text, Text> {
+  approve_both("rebate", 1, "Rebate\n\n[[fees|Charges]]", "Remise\n\n[[fees|Charges]]")
+  approve_both("apply", 1, "Apply\n\nSee [[fees]].\n", "Demande\n\nVoir [[fees]].\n")
+  approve_both("fees", 1, "Fees\n\n$5 [[hours]]", "Droits\n\n5 $ [[hours]]")
+  approve_both("hours", 1, "Hours", "Heures")
+  _ = both("publish")
+  var expected = with_new_fee(live_files())
+
+  write_file("guide/drafts/section-rebate/en-1.txt", "Rebate\n\n[[fees]]")
+  _ = both("approve rebate --en 1 --fr 1")
+  (english, french) = ("Fees for 2027\n\n$9 [[hours]]", "Droits pour 2027\n\n9 $ [[hours]]")
+  if succession is :edited_in_place {
+    write_file("guide/drafts/section-fees/en-1.txt", english)
+    write_file("guide/drafts/section-fees/fr-1.txt", french)
+    _ = both("approve fees --en 1 --fr 1")
+    expected["contents.txt"] = live_files()["contents.txt"]
+  } else {
+    approve_both("fees", 2, english, french)
+  }
+
+  if succession is :withdrawn { _ = both("withdraw fees --en 1 --fr 1") }
+  expected
+}
+
+// The first two are for the pages of fees, and the others for the contents.
+fn damage_fees(damages: [Damage; 4]) {
+  damage_page("en/section-fees.html", "Fees", damages[0])
+  damage_page("fr/section-fees.html", "Droits", damages[1])
+  damage_page("en/index.html", "Fees", damages[2])
+  damage_page("fr/index.html", "Droits", damages[3])
+}
+
+test "whatever is done to the named entry's pages and the contents, its publish repairs just them" (
+  succession: Succession,
+  damages: [Damage; 4],
+) with scenarios {
+  set_time_limit(120s)
+  with_workspace(() => {
+    expected = prepare_fee_change(succession)
+    damage_fees(damages)
+    expect both("publish --only fees").starts_with("Published fees")
+    expect live_files() == expected
+  })
+}
+
+test "whatever is done to those, a refusal names just the other entry whose page was changed" (
+  succession: Succession,
+  damages: [Damage; 4],
+) with scenarios {
+  set_time_limit(120s)
+  with_workspace(() => {
+    _ = prepare_fee_change(succession)
+    damage_fees(damages)
+    (name, text) = each(("apply", ">Fees<"), ("apply", ">See "), ("rebate", ">Charges<"))
+    path = "guide/editions/1/en/section-{name}.html"
+    write_file(path, (read_file(path) else "").replace(text, "{text[..2]}x{text[2..]}"))
+    expect refusal("publish --only fees")
+      .contains(": {name} has live pages that match none of its approved pairs. ")
+  })
+}
+
+test "nor is an entry blamed for the damage to a page that it links to" (damages: [Damage; 2])
+    with scenarios {
+  set_time_limit(120s)
+  with_workspace(() => {
+    publish_three()
+    approve_both("hours", 2, "Hours\n\n8", "Heures\n\n8")
+    patch("en/section-fees.html", "The fee", "A fee")
+    damage_fees([damages[0], damages[1], each(Damage.untouched, :removed), :untouched])
+    expect refusal("publish --only hours")
+      .contains(": fees has live pages that match none of its approved pairs. ")
+  })
+}
