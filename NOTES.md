@@ -1,7 +1,9 @@
 # Notes
 
 ## Open questions about the spec
-None.
+- **Should editions record their titles?** `publish --only` has to work out which title the links to the named entry were published with, from the approvals, that entry's page and the contents. Damage and a lost approval can look just alike, so there are two gaps:
+  - A link that was changed by hand passes, and is repaired, if it shows the same new title as the entry's page or the contents, and neither of those still has the approved one.
+  - If the live wording's approval is gone and neither page has its title any more, the other entries' links are only believed if no other wording is approved under the live numbers, and the two pages don't agree on a title. Otherwise they count as changed.
 
 ## Rules that must always hold
 1. Every live section has an approved counterpart in the other language, at every moment.
@@ -50,9 +52,9 @@ None.
 - If the live edition's contents.txt is missing or isn't a plain file, or the edition's folder isn't a folder, nothing counts as lost, and `publish --only` refuses. A line that isn't a pair, spelled as `both` writes one, is passed over. If the file can't be read, as when permission is denied, `status` and `recover` exit with 1, and a publish needs `--accept-loss`. `save` still works.
 - A plain publish replaces a live edition whose files were changed, added to or removed, or whose folder is no longer a folder.
 - `publish --only` tells which wording readers have from the live pages, since one pair of numbers can have several. If two approved wordings give the very same pages, the later one counts as live.
-- `publish --only` repairs the named entry's pages and the contents pages, and drops stray files. It refuses if another entry's page was changed or removed, or isn't in contents.txt.
+- `publish --only` repairs the named entry's pages and the contents pages, even if its newest pair is live, and any edition that it makes drops stray files. It refuses if another entry's page was changed or removed, or isn't in contents.txt.
 - `publish --only` never lets an older pair stand in. If the newest was withdrawn, it sends out the newest that remains, even if that's older than the live one.
-- `publish --only` says that an entry is already live even while other entries would stop a new edition, unless a record is damaged.
+- `publish --only` says that an entry is already live even while other entries would stop a new edition, unless a record is damaged. It then repairs no contents page.
 - If `live` is anything but a link to an edition, it's left alone, and nothing is published or finished until it's moved away.
 - With nothing ready, a publish still makes an edition, whose two contents pages say that nothing has been published.
 - An entry's words are those of its longest unpublished wording in either language, among its latest drafts and its newest pair. Equal totals are ranked by the number of entries, and then by id.

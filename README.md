@@ -84,7 +84,7 @@ $ both guide publish --only fees
 fees (en 2 = fr 2) is already live.
 ```
 
-The section or term gets its newest pair, and is added if it wasn't live. The contents pages, and links that show its title, follow its new wording. Nothing else changes, and nothing is remembered: `status` still compares the live edition with what a plain `publish` would show, and the next plain `publish` sends out the rest. `--only` can't be given twice, or with `--accept-loss`.
+The section or term gets its newest pair, and is added if it wasn't live. The contents pages, and links that show its title, follow its new wording. If its pages or the contents pages were changed by hand or cut short, they're repaired. Nothing else changes, and nothing is remembered: `status` still compares the live edition with what a plain `publish` would show, and the next plain `publish` sends out the rest. `--only` can't be given twice, or with `--accept-loss`.
 
 It stages nothing, says why and exits with 1 in these cases:
 
@@ -149,10 +149,10 @@ The proofs follow a wording from `approve` to the files that are staged. They ta
 **Publishing one entry**
 - The entry that `--only` names gets its newest remaining pair. It only counts as already live if, after recovery, the live edition has that pair's numbers and its two pages.
 - No other entry is added or taken down. An entry counts as live if contents.txt lists it, or it has a page.
-- Each of the others keeps a remaining pair that has its live numbers and gives its two live pages byte for byte. That's checked on every call.
+- Each of the others keeps a remaining pair that has its live numbers and gives its two live pages byte for byte, with the titles that its links are taken to show. That's checked on every call.
 - Their pages are laid out as before, apart from the words of links to the named entry. Those words come from the pair that's kept. So if two wordings under the same numbers give the same pages, as `[[fees]]` and `[[fees|Fees]]` can, such a link may follow the one that wasn't published.
 - `--only` writes nothing but an edition, and a plain `publish` doesn't choose its pages by what's live. So a later plain `publish` shows the same pages, unless it's refused because a pair that `--only` made live has lost its approval.
-- Only tested: reading the live pages and their titles, which the rules above rely on; that `--only` is refused only in the cases that are listed for it; and the messages.
+- Only tested: reading the live pages and working out their titles, which the rules above rely on; repairing the contents pages when the entry is already live; that `--only` is refused only in the cases that are listed for it; and the messages.
 
 **Pages**
 - Every entry in the edition gets a page in both languages, and is listed in both tables of contents. No other entry gets one, and no two pages share a file.

@@ -1,4 +1,5 @@
 import ./contents
+import ./edition { Approved }
 import ./entry { Id }
 import ./pages
 import ./pair { Number, Pair, Revision }
@@ -23,5 +24,5 @@ pub fn site_of(files: pages.Files) -> Site {
     if pages.address_of(path) is some(address) { found[address] = copy text.bytes }
   }
 
-  Site(contents.decode(files[contents.file_name]), found)
+  Site(contents.decode(files[contents.file_name]), found, Approved())
 }

@@ -13,7 +13,7 @@ import file_details
 import io
 import ./approvals
 import ./contents { Listing }
-import ./edition { Edition }
+import ./edition { Approved, Edition }
 import ./entry { Id, Language }
 import ./pages { Files }
 import ./pair { Pair }
@@ -163,7 +163,7 @@ spec fn is_shown_and_allowed(id: Id, kept: Pair, staged: Site, removed: Removals
 
 spec fn was_cleared(number: Int) -> Bool {
   any removal_file.load(_) returned removed {
-    removed == Removals() or any site.Site.new(_, _) returned staged {
+    removed == Removals() or any site.Site.new(_, _, _) returned staged {
       is_edition(number, staged) and has_nothing_taken_back(staged, removed)
     }
   }
@@ -261,7 +261,7 @@ fn is_cleared(space: Workspace, number: Int) -> Bool {
   removed = removal_file.load(space)
   if removed == Removals() { return true }
   saved = space.folder.read(contents_of(number))
-  staged = Site(contents.decode(saved), pages_of(space.folder, number))
+  staged = Site(contents.decode(saved), pages_of(space.folder, number), Approved())
   if contents.ends_mid_line(saved) or not staged.lists_every_entry() { return false }
   for listing in staged.listed {
     invariant every done in staged.listed { _rest.has(done) or may_go_out(done, staged, removed) }

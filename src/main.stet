@@ -459,10 +459,14 @@ fn send_ahead(space: Workspace, id: Id) -> Text {
   approvals.make_durable(space)
   removal_file.make_durable(space)
   removed = removal_file.load(space)
-  approved = removed.remaining(approvals.load_all(space))
-  shown = Site(live.listed_pairs(space), live.page_files(space))
+  recorded = approvals.load_all(space)
+  var shown = Site(live.listed_pairs(space), live.page_files(space), recorded)
+  shown.settle_title(id, recorded)
+  approved = removed.remaining(recorded)
   newest = ahead.newest_pair(id, approved)
-  if newest is some(wanted) and shown.shows(id, wanted) {
+  if newest is some(wanted)
+      and shown.shows(id, wanted)
+      and not ahead.would_repair_contents(id, wanted, approved, shown) {
     return report.already_live(Listing.of(id, wanted))
   }
 

@@ -2347,3 +2347,42 @@ test "nor is an entry blamed for the damage to a page that it links to" (damages
       .contains(": fees has live pages that match none of its approved pairs. ")
   })
 }
+
+test "a link that's patched to match a patched title is still a changed page" with scenarios {
+  with_workspace(() => {
+    publish_three()
+    approve_new_fee()
+    for name in ["section-apply", each("section-fees", "index")] {
+      patch("en/{name}.html", ">Fees<", ">Fees for 2027<")
+    }
+
+    expect refusal_of_only("fees").contains(": apply has live pages that match none")
+  })
+}
+
+test "with the live wording's approval gone, a page or the links still tell its title"
+    with scenarios {
+  set_time_limit(120s)
+  with_workspace(() => {
+    is_withdrawn = each(false, true)
+    expected = prepare_fee_change(if is_withdrawn { :withdrawn } else { :edited_in_place })
+    remove_file(fees_approvals)
+    _ = both(if is_withdrawn { "approve fees --en 2 --fr 2" } else { "approve fees --en 1 --fr 1" })
+
+    own = each(Damage.untouched, :retitled(0), :cut_in_title)
+    can_lose_both = is_withdrawn or own is :untouched
+    listed = if can_lose_both { each(Damage.untouched, :removed) } else { Damage.untouched }
+    damage_fees([own, own, listed, listed])
+    expect both("publish --only fees").starts_with("Published fees")
+    expect live_files() == expected
+  })
+}
+
+test "an entry is already live beside damage that its publish wouldn't repair" with scenarios {
+  with_workspace(() => {
+    publish_three()
+    patch("en/section-fees.html", "Fees", "Charges")
+    if each(false, true) { patch("en/index.html", "Hours", "Times") }
+    expect both("publish --only apply") == "apply (en 1 = fr 1) is already live.\n"
+  })
+}

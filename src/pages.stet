@@ -179,3 +179,10 @@ pub fn titles_listed_in(file: [u8]) -> Map<Id, Text> {
     (try Id.from_slug(slug), html.unescape(try (try rest).strip_suffix("</a></li>")))
   }))
 }
+
+// Reads back the words of each link that a page has to another in its language.
+pub fn labels_in(file: [u8], target: Address) -> List<Text> {
+  text = file.utf8_lossy()
+  parts = text.split_text("<a href=\"./{file_name(target)}\">")
+  parts[1..].map(part => html.unescape(part.cut_text("</a>").0))
+}

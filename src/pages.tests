@@ -145,6 +145,7 @@ test "each page's file is known by its path, and no other file is" (
 fn check_title_reads_back(title: Str) {
   files = files_of([("a.html", title, "Titre"), ("term:b", "b", "b")])
   expect title_in(files["en/section-a.html.html"]) == title
+  expect labels_in(files["en/index.html"], Address { language: :en, id: id("a.html") }) == [title]
   expect titles_listed_in(files["en/index.html"])
     == Map.of_pairs([(id("a.html"), Text(title)), (id("term:b"), Text("b"))])
 }

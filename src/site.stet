@@ -1,11 +1,12 @@
 // What readers have. An edition lists its pairs by their numbers, but a draft can be edited in
 // place and approved again, so only the pages themselves tell which wording is live.
 import ./contents { Listing }
-import ./edition { Edition }
+import ./edition { Approved, Edition }
 import ./entry { Id, Language }
 import ./layout { Address, Page }
 import ./pages
 import ./pair { Pair }
+import ./titles { Clues }
 
 // The file of each page that an edition has.
 pub type PageFiles = Map<Address, List<u8>>
@@ -14,10 +15,12 @@ pub type Site {
   pub readonly listed: Set<Listing>,
   pub readonly files: PageFiles,
   pub readonly entries: Set<Id>,  // each one that's listed or has a page
+  clues: Map<Address, Clues>,
   titles: Map<Address, Text>,
 }
 
-pub fn Site.new(take listed: Set<Listing>, take files: PageFiles) -> Site {
+// `recorded` only helps to tell the titles. It should have the withdrawn pairs too.
+pub fn Site.new(take listed: Set<Listing>, take files: PageFiles, recorded: Approved) -> Site {
   claim identical(result.listed, old listed) and identical(result.files, old files)
   claim every id: Id {
     result.entries.has(id)
@@ -27,23 +30,48 @@ pub fn Site.new(take listed: Set<Listing>, take files: PageFiles) -> Site {
 
   var entries = Set.of(listed.map(listing => listing.id))
   entries.extend(files.filter_map((address, _) => address.id))
-  Site { titles: titles_in(files), entries, listed, files }
+  clues = titles.gather(listed, files, recorded)
+  likeliest = Map.of_pairs(clues.map((address, known) => (address, known.likeliest())))
+  Site { titles: likeliest, clues, entries, listed, files }
 }
 
-// If an entry's own page is damaged, the table of contents still has the title that links show.
-fn titles_in(files: PageFiles) -> Map<Address, Text> {
-  var titles = Map<Address, Text>()
-  for address, file in files {
-    if address.id is none {
-      for id, title in pages.titles_listed_in(file) {
-        _ = titles.get_or_insert(Address { ..address, id }, title)
-      }
-    } else if pages.title_in(file) is some(title) {
-      titles[address] = title
-    }
+// Takes the entry to have whichever of its possible titles best fits the other entries' pages.
+pub fn Site.settle_title(edit self, id: Id, recorded: Approved) {
+  for language in Language.all {
+    @titles[Address { language, id }] = @fitting_title(id, language, recorded)
+  }
+}
+
+fn Site.fitting_title(self, id: Id, language: Language, recorded: Approved) -> Text {
+  address = Address { language, id }
+  clues = @clues.get(address) else Clues()
+  var candidates = clues.candidates()
+  if clues.are_lacking()
+      and @misfits(id, language, clues.likeliest(), recorded).first() is some(other)
+      and @files.get(Address { language, id: other }) is some(file) {
+    candidates.append(pages.labels_in(file, address))
   }
 
-  titles
+  if candidates is [only] { return only }
+  candidates.min_by(title => @misfits(id, language, title, recorded).size) else ""
+}
+
+// Returns the entries that link to this one, and whose pages would be wrong if it had this title.
+fn Site.misfits(self, id: Id, language: Language, title: Str, recorded: Approved) -> List<Id> {
+  recorded.filter_map((other, pairs) => {
+    if other == id or not pairs.any(candidate => candidate.references().has(id)) { return none }
+    file = @files.get(Address { language, id: other }) else return none
+    fits = pairs.any(candidate => {
+      if not @listed.has(Listing.of(other, candidate)) { return false }
+      page = layout.entry_page(other, candidate, language, target => {
+        if target == id { Text(title) } else { @title(language, target) }
+      })
+
+      file == pages.html_of(page).bytes
+    })
+
+    if fits { none } else { other }
+  })
 }
 
 pub fn Site.lists_every_entry(self) -> Bool {
@@ -75,6 +103,14 @@ fn Site.has_page_of(self, id: Id, candidate: Pair, language: Language) -> Bool {
   file = @files.get(Address { language, id }) else return false
   page = @page_for(id, candidate, language)
   page.title == @title(language, id) and file == pages.html_of(page).bytes
+}
+
+// Whether readers have this edition's table of contents, in both languages.
+pub fn Site.has_contents_pages_of(self, chosen: Edition) -> Bool {
+  Language.all.all(language => {
+    address = Address { language, id: none }
+    @files.get(address) is some(file) and file == pages.html_of(layout.page(chosen, address)).bytes
+  })
 }
 
 // The page that this pair would have beside the entries that readers have.
