@@ -2386,3 +2386,53 @@ test "an entry is already live beside damage that its publish wouldn't repair" w
     expect both("publish --only apply") == "apply (en 1 = fr 1) is already live.\n"
   })
 }
+
+table Arrival  | command: Str                   | is_change: Bool {
+  status       | "status"                       | false
+  history      | "history fees"                 | false
+  save         | "save fees en late.txt"        | true
+  approve      | "approve fees --en 1 --fr 1"   | true
+  withdraw     | "withdraw hours --en 1 --fr 1" | true
+  retire       | "retire hours"                 | true
+  reinstate    | "reinstate hours"              | true
+  publish      | "publish"                      | true
+  publish_only | "publish --only fees"          | true
+  recover      | "recover"                      | true
+}
+
+type Arrivals = List<Arrival> where it.size <= 4
+
+// Holds the workspace as a slow command would.
+fn hold_workspace(time: Duration, is_change: Bool) {
+  main_host().run_function(() => {
+    _lock = io.Folder.open_to_edit("guide").lock(shared: not is_change)
+    _ = tasks.sleep(time)
+  })
+}
+
+test "no status or history goes ahead of a change that started before it" (
+  first: Arrivals,
+  is_held_by_change: Bool,
+) with scenarios {
+  set_time_limit(120s)
+  with_workspace(() => {
+    for name in ["fees", "hours"] { approve_both(name, 1, "Title", "Titre") }
+    write_file("late.txt", "Late fees")
+    arrivals = first + [each(Arrival.status, :history)]
+    (ends, _) = tasks.all(
+      () => tasks.map(List.filled_by(arrivals.size, at => at), at => {
+        _ = tasks.sleep(300ms * (at + 1))
+        _ = both(arrivals[at].command)
+        Clock.monotonic()
+      }),
+      () => hold_workspace(3s, is_held_by_change),
+    )
+
+    for later, arrival in arrivals {
+      if arrival.is_change { continue }
+      for earlier in 0..later {
+        if arrivals[earlier].is_change { expect ends[earlier] < ends[later] }
+      }
+    }
+  })
+}
