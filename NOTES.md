@@ -23,8 +23,10 @@
 15. A plain `publish` gives readers the same pages as if `--only` had never been used, unless it's refused because a pair that only `--only` made live is lost, as any other can be.
 16. Recovery never switches readers to an older edition, or to one with a withdrawn wording or a retired entry.
 17. A new revision never gets a number that its entry's live pair has in that language, so long as the live edition can be read.
+18. `status` and `history` change nothing, never see a change half made, and keep no change waiting that started before them.
 
 ## Other rules that a user would notice
+- Who started first is told by the system's clock, and a `save` starts once it has read its text. Changes that wait aren't served in order.
 - Saving the same text as the latest revision adds no revision.
 - Deleting a draft's file doesn't withdraw its approval. A number isn't given out again while it's live, approved or withdrawn, and drafts that are numbered below the newest pair's aren't listed.
 - A revision that's edited in place counts as unpaired. Its approved wording stays live until it's approved again, which records the file as it stands then.

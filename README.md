@@ -53,7 +53,7 @@ Now open guide/live/en/index.html or guide/live/fr/index.html. Point a web serve
 | `recover` | Finishes or discards an interrupted publish, and lists what's waiting. |
 | `status` | Says whether a publish is due, and lists what's waiting. It changes nothing. |
 
-The exit code is 0 for success (even if something is held back), 1 for a refusal or a failure, and 2 for a malformed command line. Commands take turns, and each is safe to repeat after a crash.
+The exit code is 0 for success (even if something is held back), 1 for a refusal or a failure, and 2 for a malformed command line. Commands take turns, and each is safe to repeat after a crash. `status` and `history` can run side by side, but they wait for every change that started before them, so polling can't keep a change waiting.
 
 In the list, `words` and `entries` count the unpublished sections and terms that can't go out without that step, directly or through other references, including the entry itself. They're the ones whose latest wording would still wait after every other step on the list.
 
@@ -179,4 +179,4 @@ The proofs follow a wording from `approve` to the files that are staged. They ta
 
 **Checked at run time:** the checksums of removals.json and of each stored approval, and that an approval's two sides still parse and match. That catches accidents, and not forgery.
 
-**Also only tested:** the names and numbers of draft files, the order of the contents, and that commands take turns. Saving, approving, withdrawing, retiring, reinstating and publishing are tested on a simulated disk, with kills, power cuts, disk failures and other commands at the same time, and generated runs of commands are compared with a plain model. The built program is tested by killing it while a reader checks the live pages, and on 5,000 sections of 300 words, which it publishes in about a second, takes down by retiring one term, and revises before publishing just one. It's also timed on listing as many that all wait for translations, with several patterns of references.
+**Also only tested:** the names and numbers of draft files, the order of the contents, that commands take turns, and that `status` and `history` wait for earlier changes. Saving, approving, withdrawing, retiring, reinstating and publishing are tested on a simulated disk, with kills, power cuts, disk failures and other commands at the same time, and generated runs of commands are compared with a plain model. The built program is tested by killing it while a reader checks the live pages, and on 5,000 sections of 300 words, which it publishes in about a second, takes down by retiring one term, revises before publishing just one, and publishes while four scripts poll `status`. It's also timed on listing as many that all wait for translations, with several patterns of references.

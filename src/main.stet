@@ -74,6 +74,7 @@ claim never uses files except [
   files.read,
   io.Folder.open_to_edit,
   io.Folder.lock,
+  system.Disk.lock,
   workspace.create,
   drafts.save,
   approvals.add,

@@ -2436,3 +2436,38 @@ test "no status or history goes ahead of a change that started before it" (
     }
   })
 }
+
+test "a change that's killed while it waits holds nobody up" with scenarios {
+  with_workspace(() => {
+    _ = tasks.all(
+      () => {
+        _ = tasks.sleep(1s)
+        change = scenarios.start_command("guide publish")
+        _ = tasks.sleep(1s)
+        change.signal(:kill)
+        start = Clock.monotonic()
+        expect both("status").starts_with("Nothing is live") and Clock.monotonic() - start < 1s
+      },
+      () => hold_workspace(5s, is_change: false),
+    )
+  })
+}
+
+test "a status says why it's waiting, if that takes long" with scenarios {
+  with_workspace(() => {
+    (outcome, _, _) = tasks.all(
+      () => {
+        _ = tasks.sleep(2s)
+        run_command("guide status")
+      },
+      () => {
+        _ = tasks.sleep(1s)
+        run_command("guide publish")
+      },
+      () => hold_workspace(15s, is_change: false),
+    )
+
+    expect outcome.stderr == "waiting for an earlier change to guide\n"
+    expect outcome.stdout.starts_with("Edition 1 is still current")
+  })
+}
