@@ -2,6 +2,7 @@
 """Publishes 5,000 sections of 300 words, which one missing term holds back in a single chain."""
 import filecmp
 import os
+import pathlib
 import subprocess
 import time
 
@@ -62,6 +63,22 @@ for language in ("en", "fr"):
     _, changed, _ = filecmp.cmpfiles(f"guide/editions/2/{language}", f"guide/live/{language}", names, shallow=False)
     assert changed == ["index.html", "section-7.html", "section-8.html"]
 
+# Recovery looks through the whole of an interrupted edition for what was taken back.
+os.remove("guide/live")
+os.symlink("editions/2", "guide/live")
+for change, outcome in [(("retire", "0"), "Discarded"), (("reinstate", "0"), "Finished")]:
+    os.symlink("editions/3", "guide/next")
+    both(*change)
+    assert both("recover").startswith(outcome)
+
+# With its own pages and the contents cut short, the section still goes out, and they're repaired.
+damaged = [f"{language}/{name}" for language in ("en", "fr") for name in ("index.html", "section-8.html")]
+intact = [pathlib.Path("guide/live", name).read_bytes() for name in damaged]
+for name in damaged:
+    os.truncate(f"guide/live/{name}", 100)
+assert both("publish", "--only", "8") == "Published 8 (en 1 = fr 1) in edition 4.\n"
+assert [pathlib.Path("guide/live", name).read_bytes() for name in damaged] == intact
+
 # However many approvals are lost, the refusal has to name each one.
 for index in range(SECTIONS):
     os.remove(f"guide/approvals/section-{index}.json")
@@ -69,4 +86,4 @@ refused = subprocess.run(command("publish"), capture_output=True, text=True)
 assert (refused.returncode, refused.stdout) == (1, "")
 assert ", ".join(f"{index} (en 1 = fr 1)" for index in range(SECTIONS)) in refused.stderr
 assert refused.stderr.endswith("`publish --accept-loss`\n")
-assert os.readlink("guide/live") == "editions/3"
+assert os.readlink("guide/live") == "editions/4"
