@@ -1,9 +1,7 @@
 # Notes
 
 ## Open questions about the spec
-- **Should editions record their titles?** `publish --only` has to work out which title the links to the named entry were published with, from the approvals, that entry's page and the contents. Damage and a lost approval can look just alike, so there are two gaps:
-  - A link that was changed by hand passes, and is repaired, if it shows the same new title as the entry's page or the contents, and neither of those still has the approved one.
-  - If the live wording's approval is gone and neither page has its title any more, the other entries' links are only believed if no other wording is approved under the live numbers, and the two pages don't agree on a title. Otherwise they count as changed.
+None.
 
 ## Rules that must always hold
 1. Every live section has an approved counterpart in the other language, at every moment.

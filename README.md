@@ -96,6 +96,10 @@ It stages nothing, says why and exits with 1 in these cases:
 | A live pair has lost its approval, or a record is damaged. | See "Lost approvals" below. |
 | Another entry's live pages match none of its approved pairs, or live/contents.txt is gone. | Restore what was changed, or use a plain `publish`. |
 
+Editions don't record their titles, so `--only` works out which title the links to the named entry were published with, from the approvals, that entry's page and the contents. Damage and a lost approval can look just alike, so it has two limits:
+- A link that was changed by hand passes, and is repaired, if it shows the same new title as the entry's page or the contents, and neither of those still has the approved one.
+- If the live wording's approval is gone, and neither the entry's page nor the contents still has its title, `--only` can refuse and name an entry that nobody touched. That happens if other wording is approved under the live numbers, or if those two pages agree on another title. A plain `publish` doesn't need the title.
+
 ## Withdrawing and retiring
 
 Neither one publishes, so run `publish` afterwards. Each says which entries that will change:
