@@ -2150,6 +2150,94 @@ test "a restored link doesn't take readers back to an old edition" with scenario
   })
 }
 
+const finished = "Finished an interrupted publish of edition 2.\n"
+const nothing_outstanding = "\nNo translations are outstanding.\n"
+
+// Leaves fees and rebate live as en 1 = fr 1 in edition 1, and rebate retired.
+fn retire_live_rebate() {
+  approve_both("fees", 1, "Fees\n\nThe fee is $5.\n", "Droits\n\nLes droits sont de 5 $.\n")
+  approve_both("rebate", 1, "Rebate\n\nYou get $2 back.\n", "Remise\n\nOn vous remet 2 $.\n")
+  expect both("publish") == summary(1, "now live", "2 sections")
+  expect both("retire rebate") == "Retired rebate.\nrebate will be left out.\n"
+}
+
+// Leaves edition 2 waiting to be finished, without rebate, and a new fee approved after it.
+fn interrupt_retirement() {
+  retire_live_rebate()
+  _ = both("publish")
+  rewind_to_step(3)
+  raise_fee()
+}
+
+fn raise_fee() {
+  approve_both("fees", 2, "Fees\n\nThe fee is $9.\n", "Droits\n\nLes droits sont de 9 $.\n")
+}
+
+// Puts back a staging that has rebate's English page, and not its French one.
+fn restore_half_of_rebate() {
+  page = "<title>Rebate</title>\n<p>You get $2 back.</p>\n"
+  write_file("guide/editions/staging/en/section-rebate.html", page)
+}
+
+fn summary(number: Int, state: Str, sections: Str = "1 section") -> Text {
+  "Edition {number} is {state}, with {sections} and 0 terms in both languages.\n"
+    + nothing_outstanding
+}
+
+// Unlike `live_files`, this has folders and links too.
+fn live_names() -> Text {
+  main_host().run_function(() => io.walk("guide/live/", _ => true).map(item => item.name).join(" "))
+}
+
+const names_with_just_fees =
+  "contents.txt en en/index.html en/section-fees.html fr fr/index.html fr/section-fees.html"
+
+test "an old staging is discarded if no edition is waiting" with scenarios {
+  with_workspace(() => {
+    retire_live_rebate()
+    restore_half_of_rebate()
+    expect both("publish") == discarded + summary(2, "now live")
+    expect both("status") == summary(2, "still current")
+
+    raise_fee()
+    restore_half_of_rebate()
+    write_file("guide/editions/staging/fr/term-child.html", "<title>enfant</title>\n")
+    write_file("guide/editions/staging/notes/old.txt", "Old\n")
+    write_file("guide/editions/staging/contents.txt", "fees en 1 = fr 1\nrebate en 1 = fr 1\n")
+    expect both("publish --only fees") == "{discarded}Published fees (en 2 = fr 2) in edition 3.\n"
+
+    restore_half_of_rebate()
+    expect both("recover") == discarded + summary(3, "still current")
+    expect both("recover") == "No publish was interrupted.\n" + summary(3, "still current")
+  })
+}
+
+test "an old staging beside a waiting edition doesn't bring a retired section back" with scenarios {
+  with_workspace(() => {
+    interrupt_retirement()
+    restore_half_of_rebate()
+    if each(false, true) {
+      expect both("publish --only fees") == "{finished}Published fees (en 2 = fr 2) in edition 3.\n"
+    } else {
+      expect both("publish") == finished + summary(3, "now live")
+    }
+
+    expect live_names() == names_with_just_fees
+    expect both("status") == summary(3, "still current")
+  })
+}
+
+test "nor is it left for a second recovery" with scenarios {
+  with_workspace(() => {
+    interrupt_retirement()
+    restore_half_of_rebate()
+    first = both("recover")
+    expect live_number() == 2
+    expect first == finished + both("status")
+    expect both("recover") == "No publish was interrupted.\n" + both("status")
+  })
+}
+
 test "a restore doesn't give the live pair's numbers to its correction" with scenarios {
   with_workspace(() => {
     publish_three()
