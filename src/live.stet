@@ -224,6 +224,13 @@ pub fn recover(space: Workspace) -> Recovery {
     path == staging and io.Folder.remove(path: next_link) returned _
   }
 
+  // It leaves nothing for another to finish or discard, even after a power cut.
+  claim if succeeds {
+    io.Folder.remove_tree(path: staging, durable: true) returned _
+      and (io.Folder.remove(path: next_link) returned _
+        or io.Folder.rename(from: next_link) returned _)
+  }
+
   // It either finishes or discards, and says which.
   claim if succeeds {
     if result is :finished(number) {

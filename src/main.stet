@@ -176,6 +176,12 @@ claim before live.publish(_, chosen) {
     }
 }
 
+// An edition starts from nothing, so it has no files but those that `live.publish` writes for it.
+claim before live.publish(_, _) {
+  io.Folder.remove_tree(path: "editions/staging", durable: true) returned _
+    and live.publish never called
+}
+
 // No edition is staged with a retired entry or a withdrawn wording, whatever the command line says.
 claim before live.publish(_, chosen) {
   any removal_file.load(_) returned removed {

@@ -144,10 +144,12 @@ fn approve_both(name: Str, number: Int, english: Str, french: Str) {
 }
 
 // Returns what a reader who comes in by the link would find, which is nothing if there's no link.
-fn live_files() -> Map<Text, Text> {
+fn live_files() -> Map<Text, Text> { files_in("guide/live/") }
+
+fn files_in(folder: Path) -> Map<Text, Text> {
   main_host().run_function(() => {
-    if not io.exists("guide/live") { return Map<Text, Text>() }
-    files = io.walk("guide/live/", _ => true).filter(item => item.stat.kind is :file)
+    if not io.exists(folder) { return Map<Text, Text>() }
+    files = io.walk(folder, _ => true).filter(item => item.stat.kind is :file)
     Map.of(files, item => (item.name, io.read_text(item.path)))
   })
 }
@@ -2235,6 +2237,118 @@ test "nor is it left for a second recovery" with scenarios {
     expect live_number() == 2
     expect first == finished + both("status")
     expect both("recover") == "No publish was interrupted.\n" + both("status")
+  })
+}
+
+// Where something may be left, and the way from there up to editions/.
+table Spot  | path: Str                                 | way_up: Str {
+  staging   | "editions/staging"                        | ""
+  contents  | "editions/staging/contents.txt"           | "../"
+  language  | "editions/staging/fr"                     | "../"
+  own_page  | "editions/staging/en/section-fees.html"   | "../../"
+  old_page  | "editions/staging/en/section-rebate.html" | "../../"
+  elsewhere | "editions/staging/notes/.old"             | "../../"
+}
+
+type Leftover = stray(Spot, Stray) | link_to_edition(Spot) | link_to_page(Spot)
+type Leftovers = List<Leftover> where 1 <= it.size <= 4
+
+// It replaces whatever is in its way. The links lead into edition 1.
+fn leave(leftover: Leftover) {
+  spot = match leftover {
+    :stray(at, _) | :link_to_edition(at) | :link_to_page(at) => at
+  }
+
+  main_host().run_function(() => {
+    folder = io.Folder.open_to_edit("guide")
+    var above = "editions"
+    for name in spot.path.trim_prefix("editions/").split('/') {
+      if folder.stat(above)?.kind != :folder {
+        folder.remove(above)
+        folder.make_folders(above)
+      }
+
+      above.add("/{name}")
+    }
+
+    folder.remove_tree(spot.path)
+    if leftover is not :stray(_, _) {
+      target = if leftover is :link_to_page(_) { "1/en/section-rebate.html" } else { "1" }
+      file_details.make_symlink_below(folder, spot.path, "{spot.way_up}{target}")
+      folder.sync_tree("editions")
+    }
+  })
+
+  if leftover is :stray(_, stray) { plant(stray, spot.path) }
+}
+
+// What recovery finds, apart from the staging.
+type Interruption = no_link | unnumbered | waiting | superseded | taken_back
+
+// Leaves a new fee to publish, and edition 2 without rebate live unless it's waiting or taken back.
+fn interrupt(interruption: Interruption) {
+  retire_live_rebate()
+  raise_fee()
+  _ = both("publish")
+  match interruption {
+    :no_link => {}
+    :unnumbered => restore_next("editions/3")
+    :superseded => restore_next("editions/2")
+    :waiting | :taken_back => rewind_to_step(3)
+  }
+
+  if interruption is :taken_back { _ = both("withdraw fees --en 2 --fr 2") }
+  approve_both("fees", 3, "Fees\n\n$12", "Droits\n\n12 $")
+}
+
+test "whatever is left in the staging, it's gone after one recovery, and is in no edition" (
+  leftovers: Leftovers,
+) with scenarios {
+  set_time_limit(120s)
+  with_workspace(() => {
+    interruption = each(Interruption.all)
+    interrupt(interruption)
+    linked_to = files_in("guide/editions/1/")
+    for leftover in leftovers { leave(leftover) }
+
+    recovery = if interruption is :waiting { finished } else { discarded }
+    match each(0..3) {
+      0 => {
+        expect both("recover") == recovery + both("status")
+        power_loss()
+        expect both("recover") == "No publish was interrupted.\n" + both("status")
+        expect both("publish") == summary(3, "now live")
+      }
+      // While edition 1 is live, its retired section stops `--only`.
+      1 if interruption is not :taken_back => expect both("publish --only fees")
+        == "{recovery}Published fees (en 3 = fr 3) in edition 3.\n"
+      else => expect both("publish") == recovery + summary(3, "now live")
+    }
+
+    power_loss()
+    expect live_names() == names_with_just_fees and names_in("guide/editions") == "1 2 3"
+    expect both("status") == summary(3, "still current")
+    expect files_in("guide/editions/1/") == linked_to
+  })
+}
+
+test "whatever fails, nothing that was left in the staging reaches readers" with scenarios {
+  set_time_limit(120s)
+  with_workspace(() => {
+    interrupt_retirement()
+    before = live_files()
+    leave(:stray(:old_page, :file))
+    leave(:link_to_edition(:language))
+    command = each("recover", "publish", "publish --only fees")
+    outcome = simulate(() => run_command("guide {command}"))
+    expect live_files() == before or live_names() == names_with_just_fees
+
+    if outcome.exit_code != 0 { _ = both("recover") }
+    power_loss()
+    expect live_names() == names_with_just_fees
+    expect both("recover").starts_with("No publish was interrupted.\n")
+    _ = both("publish")
+    expect live_names() == names_with_just_fees and files_in("guide/editions/1/") == before
   })
 }
 
