@@ -22,6 +22,8 @@ None.
 16. Recovery never switches readers to an older edition, or to one with a withdrawn wording or a retired entry.
 17. A new revision never gets a number that its entry's live pair has in that language, so long as the live edition can be read.
 18. `status` and `history` change nothing, never see a change half made, and keep no change waiting that started before them.
+19. A new edition holds its own files and no others, whatever was left in editions/staging, and whenever a crash comes.
+20. Once a recovery has succeeded, nothing is left for another to finish or discard.
 
 ## Other rules that a user would notice
 - Who started first is told by the system's clock, and a `save` starts once it has read its text. Changes that wait aren't served in order.
@@ -39,6 +41,7 @@ None.
 - A deleted removals.json doesn't stop a publish.
 - If removals.json is damaged, every command but `init` exits with 1, since even `save` needs the withdrawn numbers. `publish` and `recover` still discard an interrupted publish first.
 - While there's no link `live`, no edition counts as older than the live one.
+- If editions/staging can't be removed, as when permission is denied, `recover` and `publish` exit with 1 and stage nothing. They still finish an edition that's waiting, and their message says so.
 - Recovery finishes an edition whose withdrawn wording was approved again, or whose retired entry was reinstated.
 - Once anything has been withdrawn or retired, recovery can't tell about an edition that can't be read, or whose contents.txt is missing or cut short. Nor can it about numbers that were ever withdrawn, unless the entry's pages are those of a wording in approvals/ that's approved again, and of no withdrawn one there.
 - While an interrupted publish waits to be finished, `status` and `history` go by the edition that readers have. `recover` and `publish` check the one that they finish, so they may name other lost pairs.

@@ -73,7 +73,7 @@ editions/2/                    en/, fr/, and contents.txt, which lists the pairs
 live -> editions/2             the one link that's flipped
 ```
 
-An edition is written to editions/staging, synced, and only then given its number. After a crash, one that didn't get its number is discarded. One that did is finished, unless it isn't numbered above the live one, as after a restore from a backup, or it has a withdrawn wording or a retired entry, or recovery can't tell whether it does. Then it's discarded too, but its folder stays, and the next edition gets a higher number. A program that reads many pages, as a mirror does, should follow `live` once. Old editions are kept for such readers, and you may delete them.
+An edition is written to editions/staging, synced, and only then given its number. After a crash, one that didn't get its number is discarded. One that did is finished, unless it isn't numbered above the live one, as after a restore from a backup, or it has a withdrawn wording or a retired entry, or recovery can't tell whether it does. Then it's discarded too, but its folder stays, and the next edition gets a higher number. Every recovery also removes whatever is at editions/staging, such as one that came from a backup, and follows no link to do so. If it finishes an edition, it only reports that. A program that reads many pages, as a mirror does, should follow `live` once. Old editions are kept for such readers, and you may delete them.
 
 ## Publishing one entry ahead of the rest
 
@@ -168,14 +168,14 @@ The proofs follow a wording from `approve` to the files that are staged. They ta
 - Without `--accept-loss`, nothing is staged unless each pair that the live contents.txt lists, after recovery, is still approved, or is withdrawn or retired. That only protects the pairs that it lists. If the file is missing or cut short, a plain `publish` can take an entry down without noticing that its approval was lost.
 - A publish that's refused for a loss changes nothing after its recovery. A plain one never counts a pair as lost if it's still approved, or is withdrawn or retired.
 - That contents.txt is written with the edition's pairs, and how a loss is reported, are only tested.
-- A publish stages all of the edition's files and no others. It goes no further if a write failed.
+- A publish stages all of the edition's files and no others, and only once the old staging has been durably removed. It goes no further if a write failed.
 - It then syncs them, makes the link `next`, renames the staging to an unused number, and renames `next` over `live`. Each step is durable before the following one.
 - No command removes `live` or moves it away. It's only ever replaced, by that one rename. Nothing is removed but `next` and the staging.
 - Only `publish` stages an edition, only it and `recover` flip the link, and `status` and `history` change nothing. Opening the workspace to change it takes its lock exclusively. That the lock is held to the end is only tested.
-- Every publish recovers first. Recovery either flips the link to an edition that exists, or removes `next` and then the staging. It only discards one that got its number if that isn't above the live one's, or the check for withdrawals and retirements didn't pass.
+- Every publish recovers first. Recovery either flips the link to an edition that exists, or removes `next`. Either way, it only succeeds once it has then removed the staging, and all of that is durable. It only discards an edition that got its number if that isn't above the live one's, or the check for withdrawals and retirements didn't pass.
 - The link is only ever flipped to an edition that's numbered above the live one.
 - A plain `publish` only calls the live edition current if it has every file that would be staged, byte for byte. That it notices an extra file is only tested.
-- That these steps are enough, whenever a crash comes, is only tested.
+- That these steps are enough, whenever a crash comes, is only tested. So is that removing the staging clears whatever was left there, and follows no link.
 
 **The list**
 - The step chosen for an entry is only "approve" if its two latest drafts refer to the same entries, its newest pair wouldn't outrank them, and their numbers aren't withdrawn. An entry is only asked to drop a reference if its target is retired. Otherwise, a step is chosen exactly if one of those drafts is neither in that pair nor older than it.

@@ -7,8 +7,8 @@
 // 4. Rename `next` over `live`.
 //
 // So after a crash, the staging is whole exactly if `next` leads somewhere. But it may be out of
-// date by then, or `next` may have come from a backup. A numbered edition is never changed or
-// removed, since a reader may still be in it.
+// date by then, or `next` or editions/staging may have come from a backup. A numbered edition is
+// never changed or removed, since a reader may still be in it.
 import file_details
 import io
 import ./approvals
@@ -169,8 +169,12 @@ spec fn was_cleared(number: Int) -> Bool {
   }
 }
 
-// Finishes or discards what an interrupted publish left. It may be interrupted itself. A discarded
-// edition that got its number keeps its folder.
+spec fn is_next_gone() -> Bool {
+  io.Folder.remove(path: next_link) returned _ or io.Folder.rename(from: next_link) returned _
+}
+
+// Finishes or discards what an interrupted publish left, and either way removes the staging. It may
+// be interrupted itself. A discarded edition that got its number keeps its folder.
 pub fn recover(space: Workspace) -> Recovery {
   claim never uses files except [
     files.read,
@@ -220,15 +224,11 @@ pub fn recover(space: Workspace) -> Recovery {
     }
   }
 
-  claim before io.Folder.remove_tree(_, path, _) {
-    path == staging and io.Folder.remove(path: next_link) returned _
-  }
+  claim before io.Folder.remove_tree(_, path, _) { path == staging and is_next_gone() }
 
   // It leaves nothing for another to finish or discard, even after a power cut.
   claim if succeeds {
-    io.Folder.remove_tree(path: staging, durable: true) returned _
-      and (io.Folder.remove(path: next_link) returned _
-        or io.Folder.rename(from: next_link) returned _)
+    is_next_gone() and io.Folder.remove_tree(path: staging, durable: true) returned _
   }
 
   // It either finishes or discards, and says which.
@@ -251,6 +251,15 @@ pub fn recover(space: Workspace) -> Recovery {
       removal_file.make_durable(space)
       folder.sync(workspace.editions)  // The crash may have come before step 3 was durable.
       folder.rename(next_link, live_link)
+
+      // Step 3 moved this edition's own staging, but another may have come from a backup.
+      folder.remove_tree(staging) catch e {
+        fail Refusal {
+          message: "finished an interrupted publish of edition {number}, but can't clear the "
+            + "staging: {e.unquoted()}",
+        }
+      }
+
       return :finished(number)
     }
   }

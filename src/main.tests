@@ -2332,6 +2332,17 @@ test "whatever is left in the staging, it's gone after one recovery, and is in n
   })
 }
 
+test "no link is followed, whether it's in the staging or in its place" with scenarios {
+  set_time_limit(120s)
+  with_workspace(() => {
+    interrupt_retirement()
+    linked_to = live_files()
+    leave(:link_to_edition(each(Spot.all)))
+    expect both("publish") == finished + summary(3, "now live")
+    expect live_names() == names_with_just_fees and files_in("guide/editions/1/") == linked_to
+  })
+}
+
 test "whatever fails, nothing that was left in the staging reaches readers" with scenarios {
   set_time_limit(120s)
   with_workspace(() => {
@@ -2343,12 +2354,36 @@ test "whatever fails, nothing that was left in the staging reaches readers" with
     outcome = simulate(() => run_command("guide {command}"))
     expect live_files() == before or live_names() == names_with_just_fees
 
+    // If a read failed, recovery couldn't tell whether edition 2 has rebate.
+    was_discarded = live_number() == 1 and not names_in("guide").contains("next")
+    if outcome.exit_code == 0 and not outcome.stdout.starts_with(discarded) {
+      expect not was_discarded
+    }
+
     if outcome.exit_code != 0 { _ = both("recover") }
     power_loss()
-    expect live_names() == names_with_just_fees
+    expect if was_discarded { live_files() == before } else { live_names() == names_with_just_fees }
     expect both("recover").starts_with("No publish was interrupted.\n")
     _ = both("publish")
     expect live_names() == names_with_just_fees and files_in("guide/editions/1/") == before
+  })
+}
+
+test "a staging that can't be removed stops a new edition, but not the waiting one" with scenarios {
+  with_workspace(() => {
+    interrupt_retirement()
+    restore_half_of_rebate()
+    main_host().run_function(() => file_details.chmod("guide/editions/staging/en", 0o555))
+    command = each("recover", "publish", "publish --only fees")
+    cause = "guide/editions/staging: access is denied"
+    expect refusal(command)
+      == "finished an interrupted publish of edition 2, but can't clear the staging: {cause}"
+    expect refusal(command) == cause
+    expect live_number() == 2 and names_in("guide/editions") == "1 2 staging"
+
+    main_host().run_function(() => file_details.chmod("guide/editions/staging/en", 0o755))
+    expect both("publish") == discarded + summary(3, "now live")
+    expect live_names() == names_with_just_fees
   })
 }
 
