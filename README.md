@@ -183,4 +183,4 @@ The proofs follow a wording from `approve` to the files that are staged. They ta
 
 **Checked at run time:** the checksums of removals.json and of each stored approval, and that an approval's two sides still parse and match. That catches accidents, and not forgery.
 
-**Also only tested:** the names and numbers of draft files, the order of the contents, that commands take turns, and that `status` and `history` wait for earlier changes. Saving, approving, withdrawing, retiring, reinstating and publishing are tested on a simulated disk, with kills, power cuts, disk failures and other commands at the same time, and generated runs of commands are compared with a plain model. The built program is tested by killing it while a reader checks the live pages, and on 5,000 sections of 300 words, which it publishes in about a second, takes down by retiring one term, revises before publishing just one, and publishes while four scripts poll `status`. It's also timed on listing as many that all wait for translations, with several patterns of references.
+**Also only tested:** the names and numbers of draft files, the order of the contents, that commands take turns, and that `status` and `history` wait for earlier changes. Saving, approving, withdrawing, retiring, reinstating and publishing are tested on a simulated disk, with kills, power cuts, disk failures and other commands at the same time, and generated runs of commands are compared with a plain model. The built program is tested by killing it while a reader checks the live pages, and on 5,000 sections of 300 words, which it publishes in about a second, takes down by retiring one term, revises before publishing just one, clears out of a restored staging, and publishes while four scripts poll `status`. It's also timed on listing as many that all wait for translations, with several patterns of references.

@@ -3,6 +3,7 @@
 import filecmp
 import os
 import pathlib
+import shutil
 import subprocess
 import time
 
@@ -79,6 +80,25 @@ for name in damaged:
 assert both("publish", "--only", "8") == "Published 8 (en 1 = fr 1) in edition 4.\n"
 assert [pathlib.Path("guide/live", name).read_bytes() for name in damaged] == intact
 
+# A whole staging comes back from a backup while edition 4 waits, and none of it gets into the next.
+os.rename("guide/live", "guide/next")
+os.symlink("editions/3", "guide/live")
+shutil.copytree("guide/editions/2", "guide/editions/staging")
+os.makedirs(b"guide/editions/staging/not-utf8-\xff" + b"/deep" * 200)
+pathlib.Path("private").mkdir()
+pathlib.Path("private/notes").write_text("mine")
+os.symlink(os.path.abspath("private"), "guide/editions/staging/en/outside")
+start = time.monotonic()
+assert both("publish", "--only", "0").splitlines() == [
+    "Finished an interrupted publish of edition 4.",
+    "Published 0 (en 1 = fr 1) in edition 5.",
+]
+print(f"{time.monotonic() - start:.1f} s: one section, with an old staging to remove")
+for folder in ("", "en", "fr"):
+    assert sorted(os.listdir(f"guide/live/{folder}")) == sorted(os.listdir(f"guide/editions/4/{folder}"))
+assert os.listdir("private") == ["notes"]
+assert both("recover").startswith("No publish was interrupted.")
+
 # However many approvals are lost, the refusal has to name each one.
 for index in range(SECTIONS):
     os.remove(f"guide/approvals/section-{index}.json")
@@ -86,4 +106,4 @@ refused = subprocess.run(command("publish"), capture_output=True, text=True)
 assert (refused.returncode, refused.stdout) == (1, "")
 assert ", ".join(f"{index} (en 1 = fr 1)" for index in range(SECTIONS)) in refused.stderr
 assert refused.stderr.endswith("`publish --accept-loss`\n")
-assert os.readlink("guide/live") == "editions/4"
+assert os.readlink("guide/live") == "editions/5"
