@@ -3,29 +3,20 @@ import file_details
 import sim
 import tasks
 import server/scenarios {
-  main_host, power_loss, remove_file, CommandResult, check_all_or_nothing, check_concurrent,
-  read_file, run_command, write_file,
+  CommandResult, check_all_or_nothing, check_concurrent, main_host, power_loss, read_file,
+  remove_file, run_command, write_file,
 }
+import ./scenes/disk {
+  Stray, fees_approvals, files_in, live_files, live_names, live_number, names_in, plant,
+  removals_file, restore_next, rewind_to_step, write_unsynced,
+}
+import ./scenes/editor { approve_both, both, refusal, save_both, save_fees }
 
-fn with_workspace(scene: fn()) {
+pub fn with_workspace(scene: fn()) {
   scenarios.run(main, autostart: false, () => {
     expect run_command("guide init") == CommandResult {}
     scene()
   })
-}
-
-// Runs a command that has to succeed, and returns what it prints.
-fn both(command: Str, input: Str = "") -> Text {
-  outcome = run_command("guide {command}", input: input)
-  expect outcome.stderr == "" and outcome.exit_code == 0
-  outcome.stdout
-}
-
-// Runs a command that has to fail, and returns its message.
-fn refusal(command: Str, input: [u8] = []) -> Text {
-  outcome = run_command("guide {command}", input: input)
-  expect outcome.stdout == "" and outcome.exit_code == 1
-  outcome.stderr.trim_prefix("both: ").trim_end()
 }
 
 test "each language numbers its own revisions" with scenarios {
@@ -83,11 +74,6 @@ test "two editors who save at once each get a revision" with scenarios {
   })
 }
 
-fn save_both(name: Str, english: Str, french: Str) {
-  _ = both("save {name} en -", english)
-  _ = both("save {name} fr -", french)
-}
-
 test "approving says whether the pair is the newest" with scenarios {
   with_workspace(() => {
     save_both("fees", "Fees\n$20", "Droits\n20 $")
@@ -136,26 +122,6 @@ test "two approvals at once are both kept" with scenarios {
     save_both("fees", "Late fees", "Droits de retard")
     check_concurrent("guide approve fees --en 1 --fr 1", "guide approve fees --en 2 --fr 2")
   })
-}
-
-fn approve_both(name: Str, number: Int, english: Str, french: Str) {
-  save_both(name, english, french)
-  _ = both("approve {name} --en {number} --fr {number}")
-}
-
-// Returns what a reader who comes in by the link would find, which is nothing if there's no link.
-fn live_files() -> Map<Text, Text> { files_in("guide/live/") }
-
-fn files_in(folder: Path) -> Map<Text, Text> {
-  main_host().run_function(() => {
-    if not io.exists(folder) { return Map<Text, Text>() }
-    files = io.walk(folder, _ => true).filter(item => item.stat.kind is :file)
-    Map.of(files, item => (item.name, io.read_text(item.path)))
-  })
-}
-
-fn names_in(folder: Path) -> Text {
-  main_host().run_function(() => io.list_names(folder).join(" "))
 }
 
 test "both languages go live together, and publishing again changes nothing" with scenarios {
@@ -271,17 +237,6 @@ test "a recovery may be interrupted too" with scenarios {
   with_workspace(() => {
     prepare_change(is_first: false)
     check_all_or_nothing("guide publish")
-  })
-}
-
-// Puts the disk back as it was after one of a second publish's first three steps.
-fn rewind_to_step(step: Int) {
-  main_host().run_function(() => {
-    folder = io.Folder.open_to_edit("guide")
-    folder.rename("live", "next")
-    file_details.make_symlink_below(folder, "live", "editions/1")
-    if step < 3 { folder.rename("editions/2", "editions/staging") }
-    if step < 2 { folder.remove("next") }
   })
 }
 
@@ -642,16 +597,6 @@ fn Model.recover(edit self) -> Bool {
   is_finished
 }
 
-// Returns 0 if nothing is live.
-fn live_number() -> Int {
-  main_host().run_function(() => {
-    folder = io.Folder.open_to_read("guide")
-    if folder.stat("live") is none { return 0 }
-    target = file_details.link_target_in(folder, "live").utf8_lossy()
-    target.trim_prefix("editions/").to_int() else panic("`live` leads to an edition")
-  })
-}
-
 fn Model.check_live(self) {
   files = live_files()
   chosen = Map.of(@live, shown => (shown.entry, shown))
@@ -893,12 +838,6 @@ const mishaps: List<Mishap> = [
   :delete_all,
 ]
 
-// Returns the revision's number.
-fn save_fees(language: Language, text: Str) -> Int {
-  said = both("save fees {language.name} -", text).trim_suffix(".\n")
-  said.cut_last(' ').1?.to_int() else panic("a save ends with its number")
-}
-
 test "whichever drafts are lost, readers get the wording that was last saved and approved"
     with scenarios {
   set_time_limit(120s)
@@ -920,15 +859,6 @@ test "whichever drafts are lost, readers get the wording that was last saved and
         :delete_all => main_host().run_function(() => io.remove_tree("guide/drafts/section-fees"))
       }
     }
-  })
-}
-
-// Writes a file as a text editor or cp would, with its name durable but not yet its contents.
-fn write_unsynced(path: Str, text: Str) {
-  main_host().run_function(() => {
-    folder = io.Folder.open_to_edit("guide")
-    folder.remove(path)
-    folder.open_to_write(path).add(text)
   })
 }
 
@@ -980,25 +910,6 @@ test "a live edition that was moved, with a link left behind, is replaced" with 
   })
 }
 
-type Stray = file | folder | link_to_folder | broken_link | pipe
-
-fn plant(stray: Stray, path: Str) {
-  main_host().run_function(() => {
-    folder = io.Folder.open_to_edit("guide")
-    folder.remove_tree(path)
-    match stray {
-      :file => folder.save(path, "Stray")
-      :folder => folder.make_folders(path)
-      :link_to_folder => file_details.make_symlink_below(folder, path, ".")
-      :broken_link => file_details.make_symlink_below(folder, path, "nowhere")
-      :pipe => {
-        file_details.make_pipe("guide/pipe", 0o644)
-        folder.rename("pipe", path)
-      }
-    }
-  })
-}
-
 test "whatever stands in a draft's or an edition's place, editors can list, publish and save"
     with scenarios {
   set_time_limit(120s)
@@ -1031,8 +942,6 @@ test "whatever stands in a draft's or an edition's place, editors can list, publ
     expect live_files()["en/section-fees.html"].contains("<h1>Charges</h1>")
   })
 }
-
-const fees_approvals = "guide/approvals/section-fees.json"
 
 // Leaves fees live as en 2 = fr 2, with apply referring to it. Returns a backup of its approvals
 // that has only en 1 = fr 1.
@@ -1313,8 +1222,6 @@ test "a garbled draft is listed as broken, unless it's in the newest pair or old
     }
   })
 }
-
-const removals_file = "guide/removals.json"
 
 test "a withdrawn pair comes down at the next publish, and isn't lost" with scenarios {
   with_workspace(() => {
@@ -2122,15 +2029,6 @@ test "recovery takes turns with a withdrawal" with scenarios {
   })
 }
 
-// Puts the link `next` back, as restoring missing files from a backup may.
-fn restore_next(target: Str) {
-  main_host().run_function(() => {
-    folder = io.Folder.open_to_edit("guide")
-    file_details.make_symlink_below(folder, "next", target)
-    folder.sync()
-  })
-}
-
 test "a restored link doesn't take readers back to an old edition" with scenarios {
   with_workspace(() => {
     publish_three()
@@ -2184,11 +2082,6 @@ fn restore_half_of_rebate() {
 fn summary(number: Int, state: Str, sections: Str = "1 section") -> Text {
   "Edition {number} is {state}, with {sections} and 0 terms in both languages.\n"
     + nothing_outstanding
-}
-
-// Unlike `live_files`, this has folders and links too.
-fn live_names() -> Text {
-  main_host().run_function(() => io.walk("guide/live/", _ => true).map(item => item.name).join(" "))
 }
 
 const names_with_just_fees =
