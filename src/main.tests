@@ -11,6 +11,9 @@ import ./scenes/disk {
   removals_file, restore_next, rewind_to_step, write_unsynced,
 }
 import ./scenes/editor { approve_both, both, refusal, save_both, save_fees }
+import ./scenes/messages {
+  discarded, finished, headline, no_interruption, nothing_outstanding, summary,
+}
 
 pub fn with_workspace(scene: fn()) {
   scenarios.run(main, autostart: false, () => {
@@ -128,8 +131,7 @@ test "both languages go live together, and publishing again changes nothing" wit
   with_workspace(() => {
     approve_both("fees", 1, "Fees\n$20", "Droits\n20 $")
     save_both("appeals", "Appeals", "Appels")
-    expect both("publish")
-      .starts_with("Edition 1 is now live, with 1 section and 0 terms in both languages.\n")
+    expect both("publish").starts_with(headline(1, "now live"))
     expect live_files().keys().join(" ")
       == "contents.txt en/index.html en/section-fees.html fr/index.html fr/section-fees.html"
     expect live_files()["fr/section-fees.html"].contains("<p>20 $</p>")
@@ -250,14 +252,14 @@ test "a whole staging is finished, and any other is discarded" with scenarios {
     rewind_to_step(step)
     _ = both("status")  // This has to leave all of it for `recover`.
     if step == 3 {
-      expect both("recover").starts_with("Finished an interrupted publish of edition 2.\n")
+      expect both("recover").starts_with(finished)
       expect live_files() == after
     } else {
-      expect both("recover").starts_with("Discarded the staging of an interrupted publish.\n")
+      expect both("recover").starts_with(discarded)
       expect live_files() == before and names_in("guide/editions") == "1"
     }
 
-    expect both("recover").starts_with("No publish was interrupted.\n")
+    expect both("recover").starts_with(no_interruption)
   })
 }
 
@@ -314,16 +316,15 @@ test "a publish ends with what's held back, and the translations to do first" wi
 
 test "status and recover say whether a publish is due, and don't make one" with scenarios {
   with_workspace(() => {
-    nothing_waits = "\n\nNo translations are outstanding.\n"
     approve_both("fees", 1, "Fees", "Droits")
     expect both("status")
-      == "Nothing is live. Publishing would show 1 section and 0 terms.{nothing_waits}"
+      == "Nothing is live. Publishing would show 1 section and 0 terms.\n{nothing_outstanding}"
     _ = both("publish")
     expect both("status").starts_with("Edition 1 is still current")
     approve_both("term:child", 1, "child", "enfant")
     outdated =
-      "Edition 1 is out of date. Publishing would show 1 section and 1 term.{nothing_waits}"
-    expect both("recover") == "No publish was interrupted.\n{outdated}"
+      "Edition 1 is out of date. Publishing would show 1 section and 1 term.\n{nothing_outstanding}"
+    expect both("recover") == no_interruption + outdated
     expect both("status") == outdated
   })
 }
@@ -353,7 +354,7 @@ test "the list doesn't ask for an approval that would be refused" with scenarios
     _ = both("save fees fr -", "Droits\n[[appeals]]")
     expect both("status").ends_with("fees  compare en 2 with fr 3, and approve\n")
     _ = both("approve fees --en 2 --fr 3")
-    expect both("status").ends_with("No translations are outstanding.\n")
+    expect both("status").ends_with(nothing_outstanding)
   })
 }
 
@@ -764,7 +765,7 @@ test "recovery doesn't replace something else that's named live either" with sce
     expect read_file("guide/live") == "mine"
 
     remove_file("guide/live")
-    expect both("recover").starts_with("Finished an interrupted publish of edition 2.\n")
+    expect both("recover").starts_with(finished)
   })
 }
 
@@ -776,7 +777,7 @@ test "a link inside the workspace isn't followed, to write or to remove" with sc
       file_details.make_symlink_below(folder, "editions/staging", "../private")
     })
 
-    expect both("publish").starts_with("Discarded the staging")
+    expect both("publish").starts_with(discarded)
     main_host().run_function(() => {
       folder = io.Folder.open_to_edit("guide")
       file_details.make_symlink_below(folder, "drafts/section-fees", "../private")
@@ -823,7 +824,7 @@ test "the list doesn't ask for drafts that an approved pair has superseded" with
     approve_both("fees", 1, "Fees\n$20", "Droits\n20 $")
     approve_both("fees", 2, "Fees\n$25", "Droits\n25 $")
     for name in ["en-2.txt", "fr-2.txt"] { remove_file("guide/drafts/section-fees/{name}") }
-    expect both("status").ends_with("No translations are outstanding.\n")
+    expect both("status").ends_with(nothing_outstanding)
   })
 }
 
@@ -850,7 +851,7 @@ test "whichever drafts are lost, readers get the wording that was last saved and
           english = save_fees(:en, "English {step}")
           french = save_fees(:fr, "Français {step}")
           _ = both("approve fees --en {english} --fr {french}")
-          expect both("publish").ends_with("No translations are outstanding.\n")
+          expect both("publish").ends_with(nothing_outstanding)
           expect live_files()["en/section-fees.html"].contains("<h1>English {step}</h1>")
           expect live_files()["fr/section-fees.html"].contains("<h1>Français {step}</h1>")
         }
@@ -950,12 +951,7 @@ fn publish_raised_fee() -> Text {
   backup = read_file(fees_approvals) else panic("it was just approved")
   approve_both("fees", 2, "Fees\n\nThe fee is $9.\n", "Droits\n\nLes droits sont de 9 $.\n")
   approve_both("apply", 1, "Apply\n\nSee [[fees]].\n", "Demande\n\nVoir [[fees]].\n")
-  expect both("publish") == """
-    Edition 1 is now live, with 2 sections and 0 terms in both languages.
-
-    No translations are outstanding.
-
-    """
+  expect both("publish") == summary(1, "now live", "2 sections")
   backup
 }
 
@@ -968,12 +964,7 @@ test "a lost approval stops the publish until the pair is approved again" with s
     expect live_files() == before and names_in("guide/editions") == "1"
 
     expect both("approve fees --en 2 --fr 2") == "Approved fees as en 2 = fr 2.\n"
-    expect both("publish") == """
-      Edition 1 is still current, with 2 sections and 0 terms in both languages.
-
-      No translations are outstanding.
-
-      """
+    expect both("publish") == summary(1, "still current", "2 sections")
   })
 }
 
@@ -1052,11 +1043,11 @@ test "a refused publish recovers first, and goes by the edition that's then live
     expect outcome.exit_code == 1
     power_loss()
     if step == 3 {
-      expect outcome.stdout == "Finished an interrupted publish of edition 2.\n"
+      expect outcome.stdout == finished
       expect outcome.stderr.contains(": fees (en 2 = fr 2).")
       expect live_files() == after and names_in("guide/editions") == "1 2"
     } else {
-      expect outcome.stdout == "Discarded the staging of an interrupted publish.\n"
+      expect outcome.stdout == discarded
       expect outcome.stderr.contains(": fees (en 1 = fr 1).")
       expect live_files() == before and names_in("guide/editions") == "1"
     }
@@ -1109,7 +1100,7 @@ test "status and recover say that publishing is stopped" with scenarios {
 
       """
     expect both("status") == stopped
-    expect both("recover") == "No publish was interrupted.\n{stopped}"
+    expect both("recover") == no_interruption + stopped
   })
 }
 
@@ -1191,12 +1182,7 @@ fn write_garbled_pair() {
 test "a garbled pair that's already approved is published, and can be superseded" with scenarios {
   with_workspace(() => {
     write_garbled_pair()
-    expect both("publish") == """
-      Edition 1 is now live, with 1 section and 0 terms in both languages.
-
-      No translations are outstanding.
-
-      """
+    expect both("publish") == summary(1, "now live")
     expect live_files()["en/section-fees.html"].contains("<h1>F\u{0}e\u{0}e\u{0}s\u{0}</h1>")
     expect live_files()["fr/section-fees.html"].contains("<h1>Droits&#13;&#13;5 $</h1>")
     expect refusal("approve fees --en 2 --fr 2")
@@ -1216,7 +1202,7 @@ test "a garbled draft is listed as broken, unless it's in the newest pair or old
     text = if is_edited { "Droits\r\r9 $\r" } else { "Droits\r\r5 $\r" }
     write_file("guide/drafts/section-fees/fr-{number}.txt", text)
     if number == 1 or (number == 2 and not is_edited) {
-      expect both("status").ends_with("No translations are outstanding.\n")
+      expect both("status").ends_with(nothing_outstanding)
     } else {
       expect both("status").ends_with("fees  save fr {number} again, since an edit broke it\n")
     }
@@ -1412,12 +1398,7 @@ fn publish_manual() {
     "Start here\n\nFirst read [[apply]].\n",
     "Pour commencer\n\nLisez [[apply]].\n",
   )
-  expect both("publish") == """
-    Edition 1 is now live, with 4 sections and 0 terms in both languages.
-
-    No translations are outstanding.
-
-    """
+  expect both("publish") == summary(1, "now live", "4 sections")
 }
 
 test "a removal that changes other entries has to be accepted" with scenarios {
@@ -1579,8 +1560,7 @@ fn prepare_monday() {
   approve_both("fees", 1, "Fees\n\nThe fee is $5.\n", "Droits\n\nLes droits sont de 5 $.\n")
   approve_both("hours", 1, "Hours\n\nWe open at 9.\n", "Heures\n\nNous ouvrons à 9 h.\n")
   _ = both("save late en -", "Late\n\nPay $1 more.\n")
-  expect both("publish")
-    == "Edition 1 is now live, with 3 sections and 0 terms in both languages.\n{late_waits}"
+  expect both("publish") == headline(1, "now live", "3 sections") + late_waits
 
   approve_both(
     "fees",
@@ -1849,12 +1829,7 @@ test "one entry's publish recovers first, and goes on from what's then live" wit
     after = live_files()
     step = each(1, 2, 3)
     rewind_to_step(step)
-    recovery = if step == 3 {
-      "Finished an interrupted publish of edition 2.\n"
-    } else {
-      "Discarded the staging of an interrupted publish.\n"
-    }
-
+    recovery = if step == 3 { finished } else { discarded }
     if each(false, true) {
       outcome = run_command("guide publish --only late")
       expect outcome.exit_code == 1 and outcome.stdout == recovery
@@ -1911,15 +1886,12 @@ test "one entry's publish takes turns with the commands that it affects" with sc
   })
 }
 
-const discarded = "Discarded the staging of an interrupted publish.\n"
-
 // Leaves apply, fees and hours live as en 1 = fr 1 in edition 1. apply refers to fees.
 fn publish_three() {
   approve_both("apply", 1, "Apply\n\nSee [[fees]].\n", "Demande\n\nVoir [[fees]].\n")
   approve_both("fees", 1, "Fees\n\nThe fee is $5.\n", "Droits\n\nLes droits sont de 5 $.\n")
   approve_both("hours", 1, "Hours\n\nWe open at 9.\n", "Heures\n\nNous ouvrons à 9 h.\n")
-  expect both("publish")
-    .starts_with("Edition 1 is now live, with 3 sections and 0 terms in both languages.\n")
+  expect both("publish").starts_with(headline(1, "now live", "3 sections"))
 }
 
 // Leaves edition 2 waiting to be finished, with hours as en 2 = fr 2.
@@ -1969,7 +1941,7 @@ test "recovery finishes an edition that nothing is taken back from any more" wit
       else => remove_file("guide/editions/2/contents.txt")  // Nothing was ever taken back.
     }
 
-    expect both("recover").starts_with("Finished an interrupted publish of edition 2.\n")
+    expect both("recover").starts_with(finished)
     expect live_files()["en/section-hours.html"].contains("We open at 3.")
   })
 }
@@ -2046,12 +2018,9 @@ test "a restored link doesn't take readers back to an old edition" with scenario
     }
 
     expect live_files() == before and names_in("guide/editions") == "1 2 3"
-    expect both("recover").starts_with("No publish was interrupted.\n")
+    expect both("recover").starts_with(no_interruption)
   })
 }
-
-const finished = "Finished an interrupted publish of edition 2.\n"
-const nothing_outstanding = "\nNo translations are outstanding.\n"
 
 // Leaves fees and rebate live as en 1 = fr 1 in edition 1, and rebate retired.
 fn retire_live_rebate() {
@@ -2079,11 +2048,6 @@ fn restore_half_of_rebate() {
   write_file("guide/editions/staging/en/section-rebate.html", page)
 }
 
-fn summary(number: Int, state: Str, sections: Str = "1 section") -> Text {
-  "Edition {number} is {state}, with {sections} and 0 terms in both languages.\n"
-    + nothing_outstanding
-}
-
 const names_with_just_fees =
   "contents.txt en en/index.html en/section-fees.html fr fr/index.html fr/section-fees.html"
 
@@ -2103,7 +2067,7 @@ test "an old staging is discarded if no edition is waiting" with scenarios {
 
     restore_half_of_rebate()
     expect both("recover") == discarded + summary(3, "still current")
-    expect both("recover") == "No publish was interrupted.\n" + summary(3, "still current")
+    expect both("recover") == no_interruption + summary(3, "still current")
   })
 }
 
@@ -2129,7 +2093,7 @@ test "nor is it left for a second recovery" with scenarios {
     first = both("recover")
     expect live_number() == 2
     expect first == finished + both("status")
-    expect both("recover") == "No publish was interrupted.\n" + both("status")
+    expect both("recover") == no_interruption + both("status")
   })
 }
 
@@ -2209,7 +2173,7 @@ test "whatever is left in the staging, it's gone after one recovery, and is in n
       0 => {
         expect both("recover") == recovery + both("status")
         power_loss()
-        expect both("recover") == "No publish was interrupted.\n" + both("status")
+        expect both("recover") == no_interruption + both("status")
         expect both("publish") == summary(3, "now live")
       }
       // While edition 1 is live, its retired section stops `--only`.
@@ -2256,7 +2220,7 @@ test "whatever fails, nothing that was left in the staging reaches readers" with
     if outcome.exit_code != 0 { _ = both("recover") }
     power_loss()
     expect if was_discarded { live_files() == before } else { live_names() == names_with_just_fees }
-    expect both("recover").starts_with("No publish was interrupted.\n")
+    expect both("recover").starts_with(no_interruption)
     _ = both("publish")
     expect live_names() == names_with_just_fees and files_in("guide/editions/1/") == before
   })
@@ -2296,12 +2260,7 @@ test "a restore doesn't give the live pair's numbers to its correction" with sce
     expect refusal("publish").contains("lost their approval: fees (en 2 = fr 2).")
 
     expect both("withdraw fees --en 2 --fr 2") == "Withdrew fees (en 2 = fr 2).\n"
-    expect both("publish") == """
-      Edition 3 is now live, with 3 sections and 0 terms in both languages.
-
-      No translations are outstanding.
-
-      """
+    expect both("publish") == summary(3, "now live", "3 sections")
     expect live_files()["en/section-fees.html"].contains("$9.")
   })
 }
