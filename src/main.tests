@@ -14,6 +14,10 @@ import ./scenes/editor { approve_both, both, refusal, save_both, save_fees }
 import ./scenes/messages {
   discarded, finished, headline, no_interruption, nothing_outstanding, summary,
 }
+import ./scenes/samples {
+  apply, approve_samples, first_fee, hours, prepare_change, publish_manual, publish_raised_fee,
+  publish_three, raised_fee, rebate, retitled_fee,
+}
 
 pub fn with_workspace(scene: fn()) {
   scenarios.run(main, autostart: false, () => {
@@ -200,14 +204,6 @@ test "something else that's named live isn't replaced" with scenarios {
     expect refusal("publish") == "guide/live isn't a link to an edition, so move it away"
     expect read_file("guide/live") == "mine"
   })
-}
-
-// Leaves approvals that are ready to publish, either for the first time or over a live edition.
-fn prepare_change(is_first: Bool) {
-  approve_both("fees", 1, "Fees\n$20", "Droits\n20 $")
-  if not is_first { _ = both("publish") }
-  approve_both("term:child", 1, "child", "enfant")
-  approve_both("fees", 2, "Fees\n$5 per [[term:child]]", "Droits\n5 $ par [[term:child]]")
 }
 
 // A kill at each file operation also shows what a reader would find at that moment.
@@ -944,17 +940,6 @@ test "whatever stands in a draft's or an edition's place, editors can list, publ
   })
 }
 
-// Leaves fees live as en 2 = fr 2, with apply referring to it. Returns a backup of its approvals
-// that has only en 1 = fr 1.
-fn publish_raised_fee() -> Text {
-  approve_both("fees", 1, "Fees\n\nThe fee is $5.\n", "Droits\n\nLes droits sont de 5 $.\n")
-  backup = read_file(fees_approvals) else panic("it was just approved")
-  approve_both("fees", 2, "Fees\n\nThe fee is $9.\n", "Droits\n\nLes droits sont de 9 $.\n")
-  approve_both("apply", 1, "Apply\n\nSee [[fees]].\n", "Demande\n\nVoir [[fees]].\n")
-  expect both("publish") == summary(1, "now live", "2 sections")
-  backup
-}
-
 test "a lost approval stops the publish until the pair is approved again" with scenarios {
   with_workspace(() => {
     backup = publish_raised_fee()
@@ -1380,27 +1365,6 @@ test "an entry that's only referred to can't be retired or reinstated, and has n
   })
 }
 
-// Leaves four sections live. start refers to apply, and apply to fees and rebate. The French of
-// fees (en 2 = fr 2) is wrong.
-fn publish_manual() {
-  approve_both(
-    "apply",
-    1,
-    "Apply\n\nSee [[fees]] and [[rebate]].\n",
-    "Demande\n\nVoir [[fees]] et [[rebate]].\n",
-  )
-  approve_both("fees", 1, "Fees\n\nThe fee is $5.\n", "Droits\n\nLes droits sont de 5 $.\n")
-  approve_both("fees", 2, "Fees\n\nThe fee is $9.\n", "Droits\n\nLes droits sont fixés à 5 $.\n")
-  approve_both("rebate", 1, "Rebate\n\nYou get $2 back.\n", "Remise\n\nOn vous remet 2 $.\n")
-  approve_both(
-    "start",
-    1,
-    "Start here\n\nFirst read [[apply]].\n",
-    "Pour commencer\n\nLisez [[apply]].\n",
-  )
-  expect both("publish") == summary(1, "now live", "4 sections")
-}
-
 test "a removal that changes other entries has to be accepted" with scenarios {
   with_workspace(() => {
     publish_manual()
@@ -1556,20 +1520,12 @@ test "a wrong fee is withdrawn and a repealed section retired, and a backup undo
 // Leaves apply, fees and hours live, and apply refers to fees. Newer pairs of fees and hours are
 // approved, and so are rebate and term:child, which aren't live. late has only a draft.
 fn prepare_monday() {
-  approve_both("apply", 1, "Apply\n\nSee [[fees]].\n", "Demande\n\nVoir [[fees]].\n")
-  approve_both("fees", 1, "Fees\n\nThe fee is $5.\n", "Droits\n\nLes droits sont de 5 $.\n")
-  approve_both("hours", 1, "Hours\n\nWe open at 9.\n", "Heures\n\nNous ouvrons à 9 h.\n")
+  approve_samples([apply, first_fee, hours])
   _ = both("save late en -", "Late\n\nPay $1 more.\n")
   expect both("publish") == headline(1, "now live", "3 sections") + late_waits
 
-  approve_both(
-    "fees",
-    2,
-    "Fees for 2027\n\nThe fee is $9.\n",
-    "Droits pour 2027\n\nLes droits sont de 9 $.\n",
-  )
+  approve_samples([retitled_fee, rebate])
   approve_both("hours", 2, "Hours\n\nWe open at 8.\n", "Heures\n\nNous ouvrons à 8 h.\n")
-  approve_both("rebate", 1, "Rebate\n\nYou get $2 back.\n", "Remise\n\nOn vous remet 2 $.\n")
   approve_both(
     "term:child",
     1,
@@ -1886,14 +1842,6 @@ test "one entry's publish takes turns with the commands that it affects" with sc
   })
 }
 
-// Leaves apply, fees and hours live as en 1 = fr 1 in edition 1. apply refers to fees.
-fn publish_three() {
-  approve_both("apply", 1, "Apply\n\nSee [[fees]].\n", "Demande\n\nVoir [[fees]].\n")
-  approve_both("fees", 1, "Fees\n\nThe fee is $5.\n", "Droits\n\nLes droits sont de 5 $.\n")
-  approve_both("hours", 1, "Hours\n\nWe open at 9.\n", "Heures\n\nNous ouvrons à 9 h.\n")
-  expect both("publish").starts_with(headline(1, "now live", "3 sections"))
-}
-
 // Leaves edition 2 waiting to be finished, with hours as en 2 = fr 2.
 fn interrupt_new_hours() {
   approve_both("hours", 2, "Hours\n\nWe open at 3.\n", "Heures\n\nNous ouvrons à 3 h.\n")
@@ -2024,8 +1972,7 @@ test "a restored link doesn't take readers back to an old edition" with scenario
 
 // Leaves fees and rebate live as en 1 = fr 1 in edition 1, and rebate retired.
 fn retire_live_rebate() {
-  approve_both("fees", 1, "Fees\n\nThe fee is $5.\n", "Droits\n\nLes droits sont de 5 $.\n")
-  approve_both("rebate", 1, "Rebate\n\nYou get $2 back.\n", "Remise\n\nOn vous remet 2 $.\n")
+  approve_samples([first_fee, rebate])
   expect both("publish") == summary(1, "now live", "2 sections")
   expect both("retire rebate") == "Retired rebate.\nrebate will be left out.\n"
 }
@@ -2035,11 +1982,7 @@ fn interrupt_retirement() {
   retire_live_rebate()
   _ = both("publish")
   rewind_to_step(3)
-  raise_fee()
-}
-
-fn raise_fee() {
-  approve_both("fees", 2, "Fees\n\nThe fee is $9.\n", "Droits\n\nLes droits sont de 9 $.\n")
+  approve_samples([raised_fee])
 }
 
 // Puts back a staging that has rebate's English page, and not its French one.
@@ -2058,7 +2001,7 @@ test "an old staging is discarded if no edition is waiting" with scenarios {
     expect both("publish") == discarded + summary(2, "now live")
     expect both("status") == summary(2, "still current")
 
-    raise_fee()
+    approve_samples([raised_fee])
     restore_half_of_rebate()
     write_file("guide/editions/staging/fr/term-child.html", "<title>enfant</title>\n")
     write_file("guide/editions/staging/notes/old.txt", "Old\n")
@@ -2145,7 +2088,7 @@ type Interruption = no_link | unnumbered | waiting | superseded | taken_back
 // Leaves a new fee to publish, and edition 2 without rebate live unless it's waiting or taken back.
 fn interrupt(interruption: Interruption) {
   retire_live_rebate()
-  raise_fee()
+  approve_samples([raised_fee])
   _ = both("publish")
   match interruption {
     :no_link => {}
@@ -2302,21 +2245,12 @@ fn patch(name: Str, from: Str, to: Str) {
   write_file("guide/editions/{live_number()}/{name}", text.replace(from, to))
 }
 
-fn approve_new_fee() {
-  approve_both(
-    "fees",
-    2,
-    "Fees for 2027\n\nThe fee is $9.\n",
-    "Droits pour 2027\n\nLes droits sont de 9 $.\n",
-  )
-}
-
 test "a patched title doesn't stop the entry's own publish, which repairs it" with scenarios {
   with_workspace(() => {
     publish_three()
     repaired = with_new_fee(live_files())
     patch("en/section-fees.html", "Fees", "Fees for 2027")
-    approve_new_fee()
+    approve_samples([retitled_fee])
     expect both("publish --only fees") == "Published fees (en 2 = fr 2) in edition 2.\n"
     expect live_files() == repaired
 
@@ -2365,7 +2299,7 @@ type Succession = superseded | withdrawn | edited_in_place
 // readers. rebate has a wording waiting under its live numbers, which differs only in its link.
 fn prepare_fee_change(succession: Succession) -> Map<Text, Text> {
   approve_both("rebate", 1, "Rebate\n\n[[fees|Charges]]", "Remise\n\n[[fees|Charges]]")
-  approve_both("apply", 1, "Apply\n\nSee [[fees]].\n", "Demande\n\nVoir [[fees]].\n")
+  approve_samples([apply])
   approve_both("fees", 1, "Fees\n\n$5 [[hours]]", "Droits\n\n5 $ [[hours]]")
   approve_both("hours", 1, "Hours", "Heures")
   _ = both("publish")
@@ -2440,7 +2374,7 @@ test "nor is an entry blamed for the damage to a page that it links to" (damages
 test "a link that's patched to match a patched title is still a changed page" with scenarios {
   with_workspace(() => {
     publish_three()
-    approve_new_fee()
+    approve_samples([retitled_fee])
     for name in ["section-apply", each("section-fees", "index")] {
       patch("en/{name}.html", ">Fees<", ">Fees for 2027<")
     }
