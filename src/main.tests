@@ -562,15 +562,10 @@ fn Model.interrupt_publish(edit self) {
   if live_number() == was { return }
   @interrupted = (live_number(), @edition().values().sorted_by(shown => shown.entry))
   @has_next = true
-  main_host().run_function(() => {
-    folder = io.Folder.open_to_edit("guide")
-    folder.rename("live", "next")
-    if was > 0 {
-      file_details.make_symlink_below(folder, "live", "editions/{was}")
-    }
+  rewind_to_step(3, earlier: was)
 
-    folder.sync()
-  })
+  // The power is cut after each action, and that mustn't undo the rewind.
+  main_host().run_function(() => io.Folder.open_to_edit("guide").sync())
 }
 
 // Returns whether readers get the edition that was waiting.

@@ -65,13 +65,18 @@ pub fn write_unsynced(path: Str, text: Str) {
   })
 }
 
-// Puts the disk back as it was after one of a second publish's first three steps.
-pub fn rewind_to_step(step: Int) {
+// Puts the disk back as it was after one of the last publish's first three steps. `earlier` is the
+// edition that was live before it, or 0 if none was.
+pub fn rewind_to_step(step: Int, earlier: Int = 1) {
+  latest = live_number()
   main_host().run_function(() => {
     folder = io.Folder.open_to_edit("guide")
     folder.rename("live", "next")
-    file_details.make_symlink_below(folder, "live", "editions/1")
-    if step < 3 { folder.rename("editions/2", "editions/staging") }
+    if earlier > 0 {
+      file_details.make_symlink_below(folder, "live", "editions/{earlier}")
+    }
+
+    if step < 3 { folder.rename("editions/{latest}", "editions/staging") }
     if step < 2 { folder.remove("next") }
   })
 }
