@@ -1,11 +1,5 @@
-import ./helpers { id, pair_of, revision, site_of }
+import ./helpers { approved_of, id, pair_of, revision, site_of }
 import ./pages
-
-fn approved_of(approvals: [(Str, Pair)]) -> Approved {
-  var approved = Approved()
-  for (name, approval) in approvals { approved.get_or_insert(id(name), []).push(approval) }
-  approved
-}
 
 fn published(approvals: [(Str, Pair)]) -> Site {
   site_of(pages.render(edition.assemble(approved_of(approvals))))

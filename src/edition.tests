@@ -1,9 +1,8 @@
-import ./helpers { id, pair_of }
+import ./helpers { approved_of, id, pair_of }
 
 fn published(approvals: [(Str, Pair)]) -> Text {
-  var approved = Approved()
-  for (name, approval) in approvals { approved.get_or_insert(id(name), []).push(approval) }
-  assemble(approved).pairs.map((entry, chosen) => "{entry}: {chosen}").sorted().join(", ")
+  pairs = assemble(approved_of(approvals)).pairs
+  pairs.map((entry, chosen) => "{entry}: {chosen}").sorted().join(", ")
 }
 
 test "each entry gets its newest pair" {
@@ -44,13 +43,9 @@ fn Approval.pair(self) -> Pair {
   pair_of(@english, @french, @targets().map(target => "[[{target}]]").join(" "))
 }
 
-fn approved_of(approvals: [Approval]) -> Approved {
-  var approved = Approved()
-  for approval in approvals {
-    approved.get_or_insert(id("{approval.entry}"), []).push(approval.pair())
-  }
-
-  approved
+fn edition_of(approvals: [Approval]) -> Edition {
+  names = ["0", "1", "2", "3"]
+  assemble(approved_of(approvals.map(approval => (names[approval.entry], approval.pair()))))
 }
 
 // Tries every set of entries, as a mask of bits, and keeps the largest that has no dangling link.
@@ -68,10 +63,10 @@ test "the choice matches a search of every possible edition" (approvals: List<Ap
     if choice.size == entries.size and choice.size > best.size { best = choice }
   }
 
-  expect assemble(approved_of(approvals)).pairs == best
+  expect edition_of(approvals).pairs == best
 }
 
 test "one more approval never takes an entry down" (approvals: List<Approval>, next: Approval) {
-  later = assemble(approved_of(approvals + [next]))
-  expect assemble(approved_of(approvals)).pairs.all((entry, _) => later.pairs.has(entry))
+  later = edition_of(approvals + [next])
+  expect edition_of(approvals).pairs.all((entry, _) => later.pairs.has(entry))
 }

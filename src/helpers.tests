@@ -17,6 +17,13 @@ pub fn pair_of(english: Number, french: Number, body: Str = "") -> Pair {
   Pair(revision(english, "Title\n{body}"), revision(french, "Titre\n{body}"))
 }
 
+// Each approval is an id and a pair.
+pub fn approved_of(approvals: [(Str, Pair)]) -> Approved {
+  var approved = Approved()
+  for (name, approval) in approvals { approved.get_or_insert(id(name), []).push(approval) }
+  approved
+}
+
 // What readers have while these files are live.
 pub fn site_of(files: pages.Files) -> Site {
   var found = PageFiles()
