@@ -198,7 +198,7 @@ test "publishing repairs a live edition that was tampered with" with scenarios {
   })
 }
 
-test "something else that's named live isn't replaced" with scenarios {
+test "a publish doesn't replace something else that's named live" with scenarios {
   with_workspace(() => {
     write_file("guide/live", "mine")
     expect refusal("publish") == "guide/live isn't a link to an edition, so move it away"
@@ -230,7 +230,7 @@ test "whatever fails, readers have all of the old editions or all of the new" wi
   })
 }
 
-test "a recovery may be interrupted too" with scenarios {
+test "a publish is all or nothing, even if the recovery after it is interrupted" with scenarios {
   set_time_limit(120s)
   with_workspace(() => {
     prepare_change(is_first: false)
@@ -687,7 +687,7 @@ test "readers get just what a plain list of approvals says, and only at a publis
 }
 
 // A run that starts from nothing seldom has much to withdraw, or anything that refers to it.
-test "the same holds for a run that starts from live entries that refer to each other" (
+test "readers get what the model says, starting from live entries that refer to each other" (
   actions: Actions,
 ) with scenarios {
   set_time_limit(120s)
@@ -703,7 +703,7 @@ test "the same holds for a run that starts from live entries that refer to each 
 }
 
 // Random runs seldom approve other wording under the live numbers, and then publish one entry.
-test "the same holds while each live entry has a change waiting" (
+test "readers get what the model says while each live entry has a change waiting" (
   actions: Actions,
   first: Place,
   last: Place,
@@ -723,7 +723,7 @@ test "the same holds while each live entry has a change waiting" (
 }
 
 // Random runs seldom take back what an interrupted publish has, and then think better of it.
-test "the same holds while an interrupted publish waits" (
+test "readers get what the model says while an interrupted publish waits" (
   actions: Actions,
   entry: Place,
   number: Small,
@@ -744,7 +744,7 @@ test "the same holds while an interrupted publish waits" (
   check_against_model(start + actions + [:restore_next])
 }
 
-test "recovery doesn't replace something else that's named live either" with scenarios {
+test "recovery doesn't replace something else that's named live" with scenarios {
   with_workspace(() => {
     prepare_change(is_first: false)
     _ = both("publish")
@@ -979,7 +979,7 @@ test "whichever approvals are lost, a publish is refused exactly if the live pai
   })
 }
 
-test "the refusal names every lost pair, and the ways on" with scenarios {
+test "a publish that's refused for a loss names every lost pair, and the ways on" with scenarios {
   with_workspace(() => {
     _ = publish_raised_fee()
     remove_file(fees_approvals)
@@ -1247,7 +1247,7 @@ test "a damaged record of withdrawals stops the publish, and isn't overwritten" 
   })
 }
 
-test "nothing else in the record's place passes for an empty one" with scenarios {
+test "nothing in the place of removals.json passes for an empty record" with scenarios {
   with_workspace(() => {
     plant(each(Stray.all), "removals.json")
     expect refusal("publish --accept-loss").contains("removals.json")
@@ -1604,7 +1604,7 @@ test "--only takes one id, and no --accept-loss" with scenarios {
   })
 }
 
-test "any other option may be repeated" with scenarios {
+test "any option but --only may be repeated" with scenarios {
   with_workspace(() => {
     save_both("fees", "Fees", "Droits")
     expect both("approve fees --en 2 --en 1 --fr 1") == "Approved fees as en 1 = fr 1.\n"
@@ -1680,7 +1680,8 @@ test "one entry isn't published beside a live pair that was taken back" with sce
   })
 }
 
-test "nor beside a live wording whose numbers now stand for another" with scenarios {
+test "one entry isn't published beside a live wording whose numbers now stand for another"
+    with scenarios {
   with_workspace(() => {
     prepare_monday()
     if each(false, true) {
@@ -2024,7 +2025,7 @@ test "an old staging beside a waiting edition doesn't bring a retired section ba
   })
 }
 
-test "nor is it left for a second recovery" with scenarios {
+test "an old staging beside a waiting edition isn't left for a second recovery" with scenarios {
   with_workspace(() => {
     interrupt_retirement()
     restore_half_of_rebate()
@@ -2337,7 +2338,7 @@ test "whatever is done to the named entry's pages and the contents, its publish 
   })
 }
 
-test "whatever is done to those, a refusal names just the other entry whose page was changed" (
+test "however the named entry's pages are damaged, a refusal names just the other changed entry" (
   succession: Succession,
   damages: [Damage; 4],
 ) with scenarios {
@@ -2353,8 +2354,9 @@ test "whatever is done to those, a refusal names just the other entry whose page
   })
 }
 
-test "nor is an entry blamed for the damage to a page that it links to" (damages: [Damage; 2])
-    with scenarios {
+test "a refusal doesn't blame an entry for the damage to a page that it links to" (
+  damages: [Damage; 2],
+) with scenarios {
   set_time_limit(120s)
   with_workspace(() => {
     publish_three()

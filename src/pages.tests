@@ -154,7 +154,7 @@ test "a title reads back from its page and from the contents" (middle: Text) {
   check_title_reads_back("({middle.replace("\n", "").replace("[", "").replace("]", "")})")
 }
 
-test "so does one that looks like markup, or has control characters" {
+test "a title reads back even if it looks like markup, or has control characters" {
   check_title_reads_back(`</title></a></li> &amp; &#39; &lt "x" 'y' .html">`)
   check_title_reads_back("a\u{0}\r\t\u{7f}\u{80}\u{85}\u{9f}\u{a0}\u{2028}\u{feff}\u{ffff}z")
   expect title_in("Free") is none
