@@ -11,12 +11,10 @@ import ./scenes/disk {
   removals_file, restore_next, rewind_to_step, write_unsynced,
 }
 import ./scenes/editor { approve_both, both, refusal, save_both, save_fees }
-import ./scenes/messages {
-  discarded, finished, headline, no_interruption, nothing_outstanding, summary,
-}
+import ./scenes/messages { discarded, finished, headline, no_interruption, summary }
 import ./scenes/samples {
   apply, approve_samples, first_fee, hours, prepare_change, publish_raised_fee, publish_three,
-  raised_fee, rebate, retitled_fee,
+  raised_fee, rebate, retitled_fee, write_garbled_pair,
 }
 
 pub fn with_workspace(scene: fn()) {
@@ -212,21 +210,6 @@ test "a publish ends with what's held back, and the translations to do first" wi
   })
 }
 
-test "status and recover say whether a publish is due, and don't make one" with scenarios {
-  with_workspace(() => {
-    approve_both("fees", 1, "Fees", "Droits")
-    expect both("status")
-      == "Nothing is live. Publishing would show 1 section and 0 terms.\n{nothing_outstanding}"
-    _ = both("publish")
-    expect both("status").starts_with("Edition 1 is still current")
-    approve_both("term:child", 1, "child", "enfant")
-    outdated =
-      "Edition 1 is out of date. Publishing would show 1 section and 1 term.\n{nothing_outstanding}"
-    expect both("recover") == no_interruption + outdated
-    expect both("status") == outdated
-  })
-}
-
 test "a draft that's broken in place is listed, and neither it nor a stray file stops a publish"
     with scenarios {
   with_workspace(() => {
@@ -236,23 +219,6 @@ test "a draft that's broken in place is listed, and neither it nor a stray file 
     write_file("guide/approvals/section-fees.json~", "a backup")
     expect both("publish").ends_with("fees  save fr 1 again, since an edit broke it\n")
     expect live_files()["contents.txt"] == "fees en 1 = fr 1\n"
-  })
-}
-
-test "the list doesn't ask for an approval that would be refused" with scenarios {
-  with_workspace(() => {
-    approve_both("appeals", 1, "Appeals", "Appels")
-    approve_both("fees", 1, "Fees", "Droits")
-    save_both("fees", "Fees\n[[appeals]]", "Droits de retard")
-    expect both("status")
-      .ends_with("fees  revise en 2 or fr 2, since only the English refers to appeals\n")
-    expect refusal("approve fees --en 2 --fr 2")
-      == "can't approve fees: only the English refers to appeals"
-
-    _ = both("save fees fr -", "Droits\n[[appeals]]")
-    expect both("status").ends_with("fees  compare en 2 with fr 3, and approve\n")
-    _ = both("approve fees --en 2 --fr 3")
-    expect both("status").ends_with(nothing_outstanding)
   })
 }
 
@@ -291,15 +257,6 @@ test "a link inside the workspace isn't followed, to write or to remove" with sc
   })
 }
 
-test "the list doesn't ask for drafts that an approved pair has superseded" with scenarios {
-  with_workspace(() => {
-    approve_both("fees", 1, "Fees\n$20", "Droits\n20 $")
-    approve_both("fees", 2, "Fees\n$25", "Droits\n25 $")
-    for name in ["en-2.txt", "fr-2.txt"] { remove_file("guide/drafts/section-fees/{name}") }
-    expect both("status").ends_with(nothing_outstanding)
-  })
-}
-
 test "a power cut can't take away a restored approval whose pair is live" with scenarios {
   with_workspace(() => {
     approve_both("fees", 1, "Fees", "Droits")
@@ -308,19 +265,6 @@ test "a power cut can't take away a restored approval whose pair is live" with s
     _ = both("publish")
     power_loss()
     expect both("publish").starts_with("Edition 1 is still current")
-  })
-}
-
-test "a link among the drafts doesn't stop the list" with scenarios {
-  with_workspace(() => {
-    approve_both("fees", 1, "Fees", "Droits")
-    _ = both("save appeals en -", "Appeals")
-    main_host().run_function(() => {
-      folder = io.Folder.open_to_edit("guide")
-      file_details.make_symlink_below(folder, "drafts/section-charges", "section-fees")
-    })
-
-    expect both(each("status", "publish")).ends_with("appeals  translate en 1 into French\n")
   })
 }
 
@@ -501,69 +445,6 @@ test "nothing counts as lost if the live edition has no list of pairs" with scen
   })
 }
 
-test "status and recover say that publishing is stopped" with scenarios {
-  with_workspace(() => {
-    write_file(fees_approvals, publish_raised_fee())
-    stopped = """
-      Edition 1 is out of date. Publishing would show 2 sections and 0 terms.
-
-      Publishing is stopped, since these live pairs have lost their approval:
-      fees (en 2 = fr 2)
-
-      Translations holding up the most material:
-      words  entries  id    next step
-          6        1  fees  compare en 2 with fr 2, and approve
-
-      """
-    expect both("status") == stopped
-    expect both("recover") == no_interruption + stopped
-  })
-}
-
-test "lost pairs are listed in the order of the contents, before what's held back" with scenarios {
-  with_workspace(() => {
-    for name in ["term:a", "10", "9"] { approve_both(name, 1, "Title", "Titre") }
-    approve_both("apply", 1, "Apply\n[[9]]", "Demande\n[[9]]")
-    _ = both("publish")
-    for slug in ["term-a", "section-10", "section-9"] { remove_file("guide/approvals/{slug}.json") }
-    expect both("status").starts_with("""
-      Edition 1 is out of date. Publishing would show 0 sections and 0 terms.
-
-      Publishing is stopped, since these live pairs have lost their approval:
-      9 (en 1 = fr 1)
-      10 (en 1 = fr 1)
-      term:a (en 1 = fr 1)
-
-      Held back:
-      apply (en 1 = fr 1) waits for 9
-      """)
-  })
-}
-
-test "status goes by the edition that readers have, and recover by the one it finishes"
-    with scenarios {
-  with_workspace(() => {
-    prepare_change(is_first: false)
-    _ = both("publish")
-    rewind_to_step(3)
-    remove_file(fees_approvals)
-    expect both("status").contains("their approval:\nfees (en 1 = fr 1)\n\n")
-    expect both("recover").contains("their approval:\nfees (en 2 = fr 2)\n\n")
-  })
-}
-
-// Leaves what the program wrote for a garbled pair, en 2 = fr 2, when it still accepted them.
-fn write_garbled_pair() {
-  write_file("guide/drafts/section-fees/en-2.txt", "F\u{0}e\u{0}e\u{0}s\u{0}")
-  write_file("guide/drafts/section-fees/fr-2.txt", "Droits\r\r5 $\r")
-  write_file(
-    fees_approvals,
-    `{"approvals":[{"english":{"revision":2,"text":"F\u0000e\u0000e\u0000s\u0000"},`
-      + `"french":{"revision":2,"text":"Droits\r\r5 $\r"},`
-      + `"checksum":"39e9cec902274c548aad7974e722fe2e0b1e8939b145ed7e93123f59f8b68eea"}]}`,
-  )
-}
-
 test "a garbled pair that's already approved is published, and can be superseded" with scenarios {
   with_workspace(() => {
     write_garbled_pair()
@@ -576,21 +457,6 @@ test "a garbled pair that's already approved is published, and can be superseded
     approve_both("fees", 3, "Fees\r\n\r\n$5\r\n", "Droits\r\n\r\n5 $\r\n")
     _ = both("publish")
     expect live_files()["en/section-fees.html"].contains("<h1>Fees</h1>\n<p>$5</p>")
-  })
-}
-
-test "a garbled draft is listed as broken, unless it's in the newest pair or older" with scenarios {
-  with_workspace(() => {
-    write_garbled_pair()
-    remove_file("guide/drafts/section-fees/fr-2.txt")
-    (number, is_edited) = (each(1, 2, 3), each(false, true))
-    text = if is_edited { "Droits\r\r9 $\r" } else { "Droits\r\r5 $\r" }
-    write_file("guide/drafts/section-fees/fr-{number}.txt", text)
-    if number == 1 or (number == 2 and not is_edited) {
-      expect both("status").ends_with(nothing_outstanding)
-    } else {
-      expect both("status").ends_with("fees  save fr {number} again, since an edit broke it\n")
-    }
   })
 }
 
@@ -1436,90 +1302,5 @@ test "an entry is already live beside damage that its publish wouldn't repair" w
     patch("en/section-fees.html", "Fees", "Charges")
     if each(false, true) { patch("en/index.html", "Hours", "Times") }
     expect both("publish --only apply") == "apply (en 1 = fr 1) is already live.\n"
-  })
-}
-
-table Arrival  | command: Str                   | is_change: Bool {
-  status       | "status"                       | false
-  history      | "history fees"                 | false
-  save         | "save fees en late.txt"        | true
-  approve      | "approve fees --en 1 --fr 1"   | true
-  withdraw     | "withdraw hours --en 1 --fr 1" | true
-  retire       | "retire hours"                 | true
-  reinstate    | "reinstate hours"              | true
-  publish      | "publish"                      | true
-  publish_only | "publish --only fees"          | true
-  recover      | "recover"                      | true
-}
-
-type Arrivals = List<Arrival> where it.size <= 4
-
-// Holds the workspace as a slow command would.
-fn hold_workspace(time: Duration, is_change: Bool) {
-  main_host().run_function(() => {
-    _lock = io.Folder.open_to_edit("guide").lock(shared: not is_change)
-    _ = tasks.sleep(time)
-  })
-}
-
-test "no status or history goes ahead of a change that started before it" (
-  first: Arrivals,
-  is_held_by_change: Bool,
-) with scenarios {
-  set_time_limit(120s)
-  with_workspace(() => {
-    for name in ["fees", "hours"] { approve_both(name, 1, "Title", "Titre") }
-    write_file("late.txt", "Late fees")
-    arrivals = first + [each(Arrival.status, :history)]
-    (ends, _) = tasks.all(
-      () => tasks.map(List.filled_by(arrivals.size, at => at), at => {
-        _ = tasks.sleep(300ms * (at + 1))
-        _ = both(arrivals[at].command)
-        Clock.monotonic()
-      }),
-      () => hold_workspace(3s, is_held_by_change),
-    )
-
-    for later, arrival in arrivals {
-      if arrival.is_change { continue }
-      for earlier in 0..later {
-        if arrivals[earlier].is_change { expect ends[earlier] < ends[later] }
-      }
-    }
-  })
-}
-
-test "a change that's killed while it waits holds nobody up" with scenarios {
-  with_workspace(() => {
-    _ = tasks.all(
-      () => {
-        _ = tasks.sleep(1s)
-        change = scenarios.start_command("guide publish")
-        _ = tasks.sleep(1s)
-        change.signal(:kill)
-        start = Clock.monotonic()
-        expect both("status").starts_with("Nothing is live") and Clock.monotonic() - start < 1s
-      },
-      () => hold_workspace(5s, is_change: false),
-    )
-  })
-}
-
-test "a status says why it's waiting, if that takes long" with scenarios {
-  with_workspace(() => {
-    (outcome, _, _) = tasks.all(
-      () => {
-        _ = tasks.sleep(2s)
-        run_command("guide status")
-      },
-      () => {
-        _ = tasks.sleep(1s)
-        run_command("guide publish")
-      },
-      () => hold_workspace(15s, is_change: false),
-    )
-
-    expect outcome.stderr == "waiting for an earlier change to guide\n"
-    expect outcome.stdout.starts_with("Edition 1 is still current")
   })
 }

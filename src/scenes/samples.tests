@@ -1,5 +1,5 @@
 // The entries that most scenes use, and the workspaces that they start from.
-import server/scenarios { read_file }
+import server/scenarios { read_file, write_file }
 import ./disk { fees_approvals }
 import ./editor { approve_both, both }
 import ./messages { headline, summary }
@@ -97,4 +97,16 @@ pub fn publish_manual() {
     "Pour commencer\n\nLisez [[apply]].\n",
   )
   expect both("publish") == summary(1, "now live", "4 sections")
+}
+
+// Leaves what the program wrote for a garbled pair, en 2 = fr 2, when it still accepted them.
+pub fn write_garbled_pair() {
+  write_file("guide/drafts/section-fees/en-2.txt", "F\u{0}e\u{0}e\u{0}s\u{0}")
+  write_file("guide/drafts/section-fees/fr-2.txt", "Droits\r\r5 $\r")
+  write_file(
+    fees_approvals,
+    `{"approvals":[{"english":{"revision":2,"text":"F\u0000e\u0000e\u0000s\u0000"},`
+      + `"french":{"revision":2,"text":"Droits\r\r5 $\r"},`
+      + `"checksum":"39e9cec902274c548aad7974e722fe2e0b1e8939b145ed7e93123f59f8b68eea"}]}`,
+  )
 }
