@@ -6,7 +6,10 @@ import ../main { with_workspace }
 import ./disk { fees_approvals, rewind_to_step }
 import ./editor { approve_both, both, refusal, save_both }
 import ./messages { no_interruption, nothing_outstanding }
-import ./samples { apply, prepare_change, publish_raised_fee, write_garbled_pair }
+import ./samples {
+  Sample, apply, approve_samples, first_fee, hours, prepare_change, publish_raised_fee, raised_fee,
+  write_garbled_pair,
+}
 
 test "status and recover say whether a publish is due, and don't make one" with scenarios {
   with_workspace(() => {
@@ -125,5 +128,59 @@ test "status goes by the edition that readers have, and recover by the one it fi
     remove_file(fees_approvals)
     expect both("status").contains("their approval:\nfees (en 1 = fr 1)\n\n")
     expect both("recover").contains("their approval:\nfees (en 2 = fr 2)\n\n")
+  })
+}
+
+// Leaves nothing live, and each entry unfinished in its own way. The newest pair of fees waits for
+// term:child, hours has only French, the two sides of apply differ, and late's French is broken.
+fn prepare_uneven_drafts() {
+  approve_samples([
+    first_fee,
+    Sample {
+      ..raised_fee,
+      english: "Fees\n\nThe fee is $9 per [[term:child]].\n",
+      french: "Droits\n\nLes droits sont de 9 $ par [[term:child]].\n",
+    },
+  ])
+  _ = both("save hours fr -", hours.french)
+  save_both("apply", "Apply\n\nSee [[fees]] first.\n", "Demande\n\nÉcrivez.\n")
+  _ = both("save late en -", "Late\n\nPay more.\n")
+  write_file("guide/drafts/section-late/fr-1.txt", "Retard\n\nVoir [[fees\n")
+}
+
+test "each unfinished entry gets its own step, and no other command gets past that step"
+    with scenarios {
+  with_workspace(() => {
+    prepare_uneven_drafts()
+    expect both("status") == """
+      Nothing is live. Publishing would show 1 section and 0 terms.
+
+      Held back:
+      fees (en 2 = fr 2) waits for term:child; en 1 = fr 1 stands in
+
+      Translations holding up the most material:
+      words  entries  id          next step
+          8        2  term:child  write it in both languages
+          6        1  hours       translate fr 1 into English
+          4        1  apply       revise en 1 or fr 1, since only the English refers to fees
+          3        1  late        save fr 1 again, since an edit broke it
+
+      """
+
+    expect both("save hours fr -", hours.french) == "Already saved hours as fr 1.\n"
+    expect refusal("approve apply --en 1 --fr 1").contains("fees")
+    expect both("approve fees --en 1 --fr 1")
+      == "Approved fees as en 1 = fr 1, but en 2 = fr 2 is newer.\n"
+    expect refusal("publish --only fees").contains("term:child")
+    expect both("history hours") == "No pairs.\n"
+
+    // This approval doesn't match its checksum.
+    write_file(
+      "guide/approvals/section-hours.json",
+      `{"approvals": [{"english": {"revision": 1, "text": "Hours\n\nWe open at 8.\n"}, `
+        + `"french": {"revision": 1, "text": "Heures\n\nNous ouvrons à 9 h.\n"}, `
+        + `"checksum": "cb15c5e46abd1e21e993219ac02f694f6ce26ab86ffc0233acd237df63cca073"}]}`,
+    )
+    expect refusal("publish --accept-loss").contains("section-hours.json")
   })
 }
