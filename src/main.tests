@@ -1,7 +1,7 @@
 // A scene runs the real main on a simulated machine, in a workspace named guide. Those here are for
 // `init` and the command line, and each other command has a file of them in scenes/.
 import server/scenarios { CommandResult, run_command }
-import ./scenes/editor { both, refusal, save_both }
+import ./scenes/helpers/editor { both, refusal, save_both }
 
 pub fn with_workspace(scene: fn()) {
   scenarios.run(main, autostart: false, () => {

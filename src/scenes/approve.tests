@@ -4,9 +4,9 @@ import server/scenarios {
   check_all_or_nothing, check_concurrent, read_file, run_command, write_file,
 }
 import ../main { with_workspace }
-import ./disk { fees_approvals, live_files }
-import ./editor { approve_both, both, refusal, save_both }
-import ./samples { publish_raised_fee }
+import ./helpers/disk { fees_approvals, live_files }
+import ./helpers/editor { approve_both, both, refusal, save_both }
+import ./helpers/samples { publish_raised_fee }
 
 test "approving says whether the pair is the newest" with scenarios {
   with_workspace(() => {

@@ -1,8 +1,8 @@
 // Tests `history`.
 import server/scenarios { remove_file }
 import ../main { with_workspace }
-import ./disk { fees_approvals }
-import ./editor { approve_both, both, save_fees }
+import ./helpers/disk { fees_approvals }
+import ./helpers/editor { approve_both, both, save_fees }
 
 test "a history lists each pair of numbers once, highest first" with scenarios {
   with_workspace(() => {

@@ -3,9 +3,9 @@ import io
 import server/scenarios { main_host, power_loss, read_file, remove_file, write_file }
 import ../entry { Language }
 import ../main { with_workspace }
-import ./disk { live_files, live_number, names_in, restore_next, rewind_to_step }
-import ./editor { both, refusal }
-import ./messages { discarded }
+import ./helpers/disk { live_files, live_number, names_in, restore_next, rewind_to_step }
+import ./helpers/editor { both, refusal }
+import ./helpers/messages { discarded }
 
 type Place = Int where 0 <= it < 3
 type Small = Int where 1 <= it <= 2

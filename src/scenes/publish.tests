@@ -6,10 +6,12 @@ import server/scenarios {
   run_command, write_file,
 }
 import ../main { with_workspace }
-import ./disk { Stray, fees_approvals, live_files, names_in, plant, rewind_to_step, write_unsynced }
-import ./editor { approve_both, both, refusal, save_both, save_fees }
-import ./messages { discarded, finished, headline, summary }
-import ./samples { prepare_change, publish_raised_fee, write_garbled_pair }
+import ./helpers/disk {
+  Stray, fees_approvals, live_files, names_in, plant, rewind_to_step, write_unsynced,
+}
+import ./helpers/editor { approve_both, both, refusal, save_both, save_fees }
+import ./helpers/messages { discarded, finished, headline, summary }
+import ./helpers/samples { prepare_change, publish_raised_fee, write_garbled_pair }
 
 test "both languages go live together, and publishing again changes nothing" with scenarios {
   with_workspace(() => {

@@ -6,12 +6,14 @@ import server/scenarios {
   check_concurrent, main_host, power_loss, read_file, remove_file, run_command, write_file,
 }
 import ../main { with_workspace }
-import ./disk {
+import ./helpers/disk {
   Stray, fees_approvals, live_files, live_number, names_in, plant, removals_file, rewind_to_step,
 }
-import ./editor { approve_both, both, refusal }
-import ./messages { discarded, finished, headline }
-import ./samples { apply, approve_samples, first_fee, hours, publish_three, rebate, retitled_fee }
+import ./helpers/editor { approve_both, both, refusal }
+import ./helpers/messages { discarded, finished, headline }
+import ./helpers/samples {
+  apply, approve_samples, first_fee, hours, publish_three, rebate, retitled_fee,
+}
 
 // Leaves apply, fees and hours live, and apply refers to fees. Newer pairs of fees and hours are
 // approved, and so are rebate and term:child, which aren't live. late has only a draft.

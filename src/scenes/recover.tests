@@ -5,13 +5,15 @@ import server/scenarios {
   check_concurrent, main_host, power_loss, read_file, remove_file, run_command, write_file,
 }
 import ../main { with_workspace }
-import ./disk {
+import ./helpers/disk {
   Stray, files_in, live_files, live_names, live_number, names_in, plant, restore_next,
   rewind_to_step,
 }
-import ./editor { approve_both, both, refusal, save_both }
-import ./messages { discarded, finished, no_interruption, summary }
-import ./samples { approve_samples, first_fee, prepare_change, publish_three, raised_fee, rebate }
+import ./helpers/editor { approve_both, both, refusal, save_both }
+import ./helpers/messages { discarded, finished, no_interruption, summary }
+import ./helpers/samples {
+  approve_samples, first_fee, prepare_change, publish_three, raised_fee, rebate,
+}
 
 test "a whole staging is finished, and any other is discarded" with scenarios {
   with_workspace(() => {

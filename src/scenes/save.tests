@@ -6,10 +6,10 @@ import server/scenarios {
 }
 import ../entry { Language }
 import ../main { with_workspace }
-import ./disk { Stray, fees_approvals, live_files, names_in, plant, write_unsynced }
-import ./editor { approve_both, both, refusal, save_both, save_fees }
-import ./messages { nothing_outstanding, summary }
-import ./samples { publish_three }
+import ./helpers/disk { Stray, fees_approvals, live_files, names_in, plant, write_unsynced }
+import ./helpers/editor { approve_both, both, refusal, save_both, save_fees }
+import ./helpers/messages { nothing_outstanding, summary }
+import ./helpers/samples { publish_three }
 
 test "a bad draft is refused" with scenarios {
   with_workspace(() => {

@@ -3,10 +3,10 @@ import file_details
 import io
 import server/scenarios { main_host, remove_file, write_file }
 import ../main { with_workspace }
-import ./disk { fees_approvals, rewind_to_step }
-import ./editor { approve_both, both, refusal, save_both }
-import ./messages { no_interruption, nothing_outstanding }
-import ./samples {
+import ./helpers/disk { fees_approvals, rewind_to_step }
+import ./helpers/editor { approve_both, both, refusal, save_both }
+import ./helpers/messages { no_interruption, nothing_outstanding }
+import ./helpers/samples {
   Sample, apply, approve_samples, first_fee, hours, prepare_change, publish_raised_fee, raised_fee,
   write_garbled_pair,
 }

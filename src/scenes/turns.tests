@@ -3,7 +3,7 @@ import io
 import tasks
 import server/scenarios { main_host, run_command, write_file }
 import ../main { with_workspace }
-import ./editor { approve_both, both }
+import ./helpers/editor { approve_both, both }
 
 table Arrival  | command: Str                   | is_change: Bool {
   status       | "status"                       | false

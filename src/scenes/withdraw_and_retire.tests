@@ -6,9 +6,11 @@ import server/scenarios {
   run_command, write_file,
 }
 import ../main { with_workspace }
-import ./disk { Stray, fees_approvals, live_files, names_in, plant, removals_file, write_unsynced }
-import ./editor { approve_both, both, refusal, save_both }
-import ./samples { apply, publish_manual, publish_raised_fee, rebate }
+import ./helpers/disk {
+  Stray, fees_approvals, live_files, names_in, plant, removals_file, write_unsynced,
+}
+import ./helpers/editor { approve_both, both, refusal, save_both }
+import ./helpers/samples { apply, publish_manual, publish_raised_fee, rebate }
 
 test "a wrong fee is withdrawn and a repealed section retired, and a backup undoes neither"
     with scenarios {

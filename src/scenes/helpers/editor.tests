@@ -1,6 +1,6 @@
 // Runs commands in the workspace, as an editor would.
 import server/scenarios { run_command }
-import ../entry { Language }
+import ../../entry { Language }
 
 // Runs a command that has to succeed, and returns what it prints.
 pub fn both(command: Str, input: Str = "") -> Text {
