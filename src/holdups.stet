@@ -92,7 +92,10 @@ fn unpublished(
     piece.need = need
 
     // Drafts take the place of a held pair. A broken one is taken to keep that pair's references.
-    revisions = [ahead(latest.english, :en, newest), ahead(latest.french, :fr, newest)]
+    revisions = [
+      unpaired_revision(latest.english, :en, newest),
+      unpaired_revision(latest.french, :fr, newest),
+    ]
     if revisions.any(revision => revision is not none) { piece.references = Set() }
     for revision in revisions {
       text = (revision else continue).wording
@@ -199,7 +202,7 @@ fn is_superseded(number: Number, language: Language, newest: read Pair?) -> Bool
 
 // Returns the draft unless the newest pair has it or a later one. It compares the wording too, so
 // that an edit in place is noticed.
-fn ahead(draft: Draft, language: Language, newest: read Pair?) -> read Revision? {
+fn unpaired_revision(draft: Draft, language: Language, newest: read Pair?) -> read Revision? {
   :written(revision) = draft else return none
   if is_superseded(revision.number, language, newest) { return none }
   if newest is some(paired) and paired.side(language).wording.source == revision.wording.source {
@@ -247,7 +250,10 @@ fn next_step(id: Id, latest: Latest, newest: read Pair?, removed: Removals) -> N
 
 // Returns what the unpaired drafts refer to, or if there are none, what the newest pair does.
 fn latest_references(latest: Latest, newest: read Pair?) -> List<Id> {
-  match (ahead(latest.english, :en, newest), ahead(latest.french, :fr, newest)) {
+  match (
+    unpaired_revision(latest.english, :en, newest),
+    unpaired_revision(latest.french, :fr, newest),
+  ) {
     (none, none) => newest?.references().keys() else []
     (some(only), none) | (none, some(only)) => only.wording.references.keys()
     (some(english), some(french)) =>
@@ -283,7 +289,10 @@ fn step_to_pair(latest: Latest, newest: read Pair?) -> Need? {
     return :repair(:en, number)
   }
 
-  match (ahead(latest.english, :en, newest), ahead(latest.french, :fr, newest)) {
+  match (
+    unpaired_revision(latest.english, :en, newest),
+    unpaired_revision(latest.french, :fr, newest),
+  ) {
     (none, none) => none
     (some(english), none) => :translate(:en, english.number)
     (none, some(french)) => :translate(:fr, french.number)

@@ -89,12 +89,12 @@ spec fn shows(chosen: Edition, page: Page, text: Wording) -> Bool {
 }
 
 // Whether the line is just a link to the entry, under its title in this language.
-spec fn is_listing(chosen: Edition, language: Language, line: Line, id: Id) -> Bool {
+spec fn is_just_link_to(chosen: Edition, language: Language, line: Line, id: Id) -> Bool {
   line.runs.size == 1 and shows_span(chosen, language, line.runs[0], :reference(id, none))
 }
 
 spec fn lists(chosen: Edition, language: Language, lines: [Line], id: Id) -> Bool {
-  any line in lines { is_listing(chosen, language, line, id) }
+  any line in lines { is_just_link_to(chosen, language, line, id) }
 }
 
 pub fn page(chosen: Edition, address: Address) -> Page {
@@ -250,7 +250,9 @@ fn list(chosen: Edition, language: Language, heading: Str, ids: [Id]) -> List<Li
   var lines: List<Line> = [Line { style: :heading, runs: [:plain(heading)] }]
   for at, id in ids {
     invariant lines.size == at + 1
-    invariant every done in 0..at { is_listing(chosen, language, lines[done + 1], ids[done]) }
+    invariant every done in 0..at {
+      is_just_link_to(chosen, language, lines[done + 1], ids[done])
+    }
 
     lines.push(Line { style: :item, runs: [link_to(language, id, title_of(chosen, language, id))] })
   }

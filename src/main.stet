@@ -1,7 +1,7 @@
 import cli
 import io
 import system
-import ./ahead
+import ./one_entry
 import ./approvals
 import ./contents { Listing }
 import ./drafts
@@ -168,7 +168,7 @@ claim before live.publish(_, chosen) {
       any cli.read<Options>(_, _, _, _, _) returned options {
         options.command is :publish(flags)
           and if flags.only is some(name) {
-            was_sent_ahead(chosen, removed, name)
+            was_made_for_one_entry(chosen, removed, name)
           } else {
             was_assembled(chosen, removed)
           }
@@ -225,15 +225,15 @@ spec fn was_assembled(chosen: Edition, removed: Removals) -> Bool {
 
 // Whether this edition was made from the named entry's newest pair and what readers have, by what
 // these removals leave of the recorded approvals.
-spec fn was_sent_ahead(chosen: Edition, removed: Removals, name: Str) -> Bool {
+spec fn was_made_for_one_entry(chosen: Edition, removed: Removals, name: Str) -> Bool {
   any approvals.load_all(_) returned recorded {
     any removals.Removals.remaining(applied, given) returned remaining {
       identical(applied, removed)
         and identical(given, recorded)
-        and any ahead.edition_with(id, wanted, approved, shown) returned made {
+        and any one_entry.edition_with(id, wanted, approved, shown) returned made {
           Id.parse(name) == id
             and identical(approved, remaining)
-            and ahead.is_newest(id, wanted, approved)
+            and one_entry.is_newest(id, wanted, approved)
             and was_live(shown)
             and identical(made, chosen)
         }
@@ -445,7 +445,7 @@ fn publish_only(path: Path, id: Id, edit output: Text) {
 
   space = workspace.open_to_edit(path)
   output.add(report.recovery(live.recover(space)))
-  said = send_ahead(space, id) catch Refusal(refusal) {
+  said = send_one_entry(space, id) catch Refusal(refusal) {
     fail Refusal { message: "can't publish only {id}: {refusal.message}" }
   }
 
@@ -453,12 +453,12 @@ fn publish_only(path: Path, id: Id, edit output: Text) {
 }
 
 // Makes the entry's newest pair live, and changes no other entry. Call `live.recover` first.
-fn send_ahead(space: Workspace, id: Id) -> Text {
+fn send_one_entry(space: Workspace, id: Id) -> Text {
   // It only succeeds without publishing if readers already have the newest pair.
   claim if succeeds {
     live.publish returned _ or any site.Site.shows(shown, entry, wanted) returned true {
       entry == id and was_live(shown) and any removals.Removals.remaining(_, _) returned approved {
-        ahead.is_newest(id, wanted, approved)
+        one_entry.is_newest(id, wanted, approved)
       }
     }
   }
@@ -470,17 +470,17 @@ fn send_ahead(space: Workspace, id: Id) -> Text {
   var shown = Site(live.listed_pairs(space), live.page_files(space), recorded)
   shown.settle_title(id, recorded)
   approved = removed.remaining(recorded)
-  newest = ahead.newest_pair(id, approved)
+  newest = one_entry.newest_pair(id, approved)
   if newest is some(wanted)
       and shown.shows(id, wanted)
-      and not ahead.would_repair_contents(id, wanted, approved, shown) {
+      and not one_entry.would_repair_contents(id, wanted, approved, shown) {
     return report.already_live(Listing.of(id, wanted))
   }
 
   lost = removed.lost(shown.listed, approved)
   if not lost.is_empty() { fail Refusal { message: report.loss_refusal(lost) } }
   wanted = newest else fail Refusal { message: report.no_pair_refusal(removed.is_retired(id)) }
-  chosen = ahead.edition_with(id, wanted, approved, shown) catch obstacle {
+  chosen = one_entry.edition_with(id, wanted, approved, shown) catch obstacle {
     fail Refusal { message: report.obstacle_refusal(obstacle, shown.listed, removed) }
   }
 

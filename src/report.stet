@@ -1,6 +1,6 @@
 // Words what the commands tell the editors.
 import unicode
-import ./ahead { Obstacle }
+import ./one_entry { Obstacle }
 import ./contents { Listing }
 import ./edition { Edition }
 import ./entry { Id }
