@@ -1,6 +1,6 @@
 // Each revision is a text file, such as drafts/section-fees/en-2.txt. Saving only adds files.
 import io
-import ./contents { Listing }
+import ./manifest { Listing }
 import ./edition { Approved }
 import ./entry { Id, Language }
 import ./holdups { Draft, Latest }
@@ -85,7 +85,7 @@ pub fn save(
   shown = live.listed_pairs(space) catch _ { Set<Listing>() }
   space.folder.make_folders(folder_of(id))
   var highest = max(pair.highest_number(pairs, language), removed.highest_number(id, language))
-  highest = max(highest, contents.highest_number(shown.keys(), id, language))
+  highest = max(highest, manifest.highest_number(shown.keys(), id, language))
   if latest_number(space, id, language) is some(latest) and latest >= highest {
     path = path_of(id, language, latest)
     if read_if_file(space, path) is some(bytes) and bytes == text.source.bytes {

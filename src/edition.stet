@@ -88,7 +88,7 @@ pub fn assemble(approved: Approved) -> Edition {
   Edition { pairs }
 }
 
-// Returns the entries that the two editions don't show alike, in the order of their lists of pairs.
+// Returns the entries that the two editions don't show alike, in the order of their manifests.
 pub fn differences(first: Edition, second: Edition) -> List<Id> {
   claim every id: Id {
     result.has(id) == (first.pairs.get(id) != second.pairs.get(id))

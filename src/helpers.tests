@@ -1,4 +1,4 @@
-import ./contents
+import ./manifest
 import ./edition { Approved }
 import ./entry { Id }
 import ./pages
@@ -31,5 +31,5 @@ pub fn site_of(files: pages.Files) -> Site {
     if pages.address_of(path) is some(address) { found[address] = copy text.bytes }
   }
 
-  Site(contents.decode(files[contents.file_name]), found, Approved())
+  Site(manifest.decode(files[manifest.file_name]), found, Approved())
 }

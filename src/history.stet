@@ -1,5 +1,5 @@
 // Works out what became of each pair that an entry has had.
-import ./contents { Listing }
+import ./manifest { Listing }
 import ./entry { Id }
 import ./pair { Pair }
 import ./removals { Removals }

@@ -1,5 +1,5 @@
 // Works out what isn't published, and which translations it's waiting for.
-import ./contents { Listing }
+import ./manifest { Listing }
 import ./edition { Approved, Edition }
 import ./entry { Id, Language }
 import ./pair { Mismatch, Number, Pair, Revision }

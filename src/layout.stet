@@ -126,7 +126,7 @@ pub fn page(chosen: Edition, address: Address) -> Page {
     return entry_page(id, chosen.pairs[id], language, target => title_of(chosen, language, target))
   }
 
-  frame(address, labels(language).contents, contents(chosen, language))
+  frame(address, labels(language).contents, table_of_contents(chosen, language))
 }
 
 // All that a page needs from the rest of its edition is the titles of the entries that it links to.
@@ -218,7 +218,7 @@ fn line_of(language: Language, block: Block, titles: pure fn(Id) -> Text) -> Lin
 }
 
 // Sections are in the same order in both languages. Terms are in each language's own.
-fn contents(chosen: Edition, language: Language) -> List<Line> {
+fn table_of_contents(chosen: Edition, language: Language) -> List<Line> {
   claim links_resolve(chosen, language, result)
   claim every id, _ in chosen.pairs { lists(chosen, language, result, id) }
 

@@ -12,7 +12,7 @@
 import file_details
 import io
 import ./approvals
-import ./contents { Listing }
+import ./manifest { Listing }
 import ./edition { Approved, Edition }
 import ./entry { Id, Language }
 import ./pages { Files }
@@ -40,15 +40,15 @@ pub fn state(space: Workspace, chosen: Edition) -> State {
   }
 }
 
-// Whether the edition was seen not to be a folder, or its list of pairs not to be a plain file.
-spec fn lacks_contents(number: Int) -> Bool {
+// Whether the edition was seen not to be a folder, or its manifest not to be a plain file.
+spec fn lacks_manifest(number: Int) -> Bool {
   any io.Folder.stat(_, path) returned found {
     (path == path_of(number) and found?.kind != :folder)
-      or (path == contents_of(number) and found?.kind != :file)
+      or (path == manifest_path(number) and found?.kind != :file)
   }
 }
 
-// Returns the pairs that readers have. An edition that has lost its list of them has none.
+// Returns the pairs that readers have. An edition that has lost its manifest has none.
 pub fn listed_pairs(space: Workspace) -> Set<Listing> {
   claim never uses files except [files.read]
 
@@ -57,8 +57,8 @@ pub fn listed_pairs(space: Workspace) -> Set<Listing> {
     any linked_edition(_, link) returned linked {
       link == live_link
         and if linked is some(number) {
-          lacks_contents(number) or any io.Folder.read(_, path, _) returned saved {
-            path == contents_of(number) and identical(result, contents.decode(saved))
+          lacks_manifest(number) or any io.Folder.read(_, path, _) returned saved {
+            path == manifest_path(number) and identical(result, manifest.decode(saved))
           }
         }
     }
@@ -66,12 +66,13 @@ pub fn listed_pairs(space: Workspace) -> Set<Listing> {
 
   folder = space.folder
   number = linked_edition(folder, live_link) else return Set()
-  if not has_contents(folder, number) { return Set() }
-  contents.decode(folder.read(contents_of(number)))
+  if not has_manifest(folder, number) { return Set() }
+  manifest.decode(folder.read(manifest_path(number)))
 }
 
-fn has_contents(folder: io.Folder, number: Int) -> Bool {
-  folder.stat(path_of(number))?.kind == :folder and folder.stat(contents_of(number))?.kind == :file
+fn has_manifest(folder: io.Folder, number: Int) -> Bool {
+  folder.stat(path_of(number))?.kind == :folder
+    and folder.stat(manifest_path(number))?.kind == :file
 }
 
 // Returns the pages that readers have. A damaged edition is never taken for an empty one.
@@ -82,7 +83,7 @@ pub fn page_files(space: Workspace) -> PageFiles {
     any linked_edition(_, link) returned linked {
       link == live_link
         and if linked is some(number) {
-          has_contents(number: number) returned true
+          has_manifest(number: number) returned true
         } else {
           result.is_empty()
         }
@@ -91,9 +92,9 @@ pub fn page_files(space: Workspace) -> PageFiles {
 
   folder = space.folder
   number = linked_edition(folder, live_link) else return PageFiles()
-  if not has_contents(folder, number) {
+  if not has_manifest(folder, number) {
     fail Refusal {
-      message: "the live edition has lost its {contents.file_name}, so restore it, or else use a "
+      message: "the live edition has lost its {manifest.file_name}, so restore it, or else use a "
         + "plain `publish`, which sends out all that's ready",
     }
   }
@@ -134,9 +135,9 @@ spec fn is_edition(number: Int, staged: Site) -> Bool {
     read_from == number and identical(files, staged.files)
   })
     and any io.Folder.read(_, path, _) returned saved {
-      path == contents_of(number)
-        and contents.decode(saved) returns _
-        and identical(staged.listed, contents.decode(saved))
+      path == manifest_path(number)
+        and manifest.decode(saved) returns _
+        and identical(staged.listed, manifest.decode(saved))
     }
 }
 
@@ -276,9 +277,9 @@ fn is_cleared(space: Workspace, number: Int) -> Bool {
 
   removed = removal_file.load(space)
   if removed == Removals() { return true }
-  saved = space.folder.read(contents_of(number))
-  staged = Site(contents.decode(saved), pages_of(space.folder, number), Approved())
-  if contents.ends_mid_line(saved) or not staged.lists_every_entry() { return false }
+  saved = space.folder.read(manifest_path(number))
+  staged = Site(manifest.decode(saved), pages_of(space.folder, number), Approved())
+  if manifest.ends_mid_line(saved) or not staged.lists_every_entry() { return false }
   for listing in staged.listed {
     invariant every done in staged.listed { _rest.has(done) or may_go_out(done, staged, removed) }
 
@@ -504,4 +505,4 @@ fn linked_edition(folder: io.Folder, link: Str) -> Int? {
 }
 
 fn path_of(number: Int) -> Text { "{workspace.editions}/{number}" }
-fn contents_of(number: Int) -> Text { "{path_of(number)}/{contents.file_name}" }
+fn manifest_path(number: Int) -> Text { "{path_of(number)}/{manifest.file_name}" }

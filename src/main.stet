@@ -3,7 +3,7 @@ import io
 import system
 import ./one_entry
 import ./approvals
-import ./contents { Listing }
+import ./manifest { Listing }
 import ./drafts
 import ./edition { Approved, Edition }
 import ./entry { Id, Language }
@@ -473,7 +473,7 @@ fn send_one_entry(space: Workspace, id: Id) -> Text {
   newest = one_entry.newest_pair(id, approved)
   if newest is some(wanted)
       and shown.shows(id, wanted)
-      and not one_entry.would_repair_contents(id, wanted, approved, shown) {
+      and not one_entry.would_repair_tables_of_contents(id, wanted, approved, shown) {
     return report.already_live(Listing.of(id, wanted))
   }
 

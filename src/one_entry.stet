@@ -85,10 +85,15 @@ pub fn edition_with(id: Id, newest: Pair, approved: Approved, shown: Site) -> Ed
   Edition(pairs)
 }
 
-// Whether there's such an edition, and its contents pages aren't the ones that readers have.
-pub fn would_repair_contents(id: Id, newest: Pair, approved: Approved, shown: Site) -> Bool {
+// Whether there's such an edition, and its tables of contents aren't the ones that readers have.
+pub fn would_repair_tables_of_contents(
+  id: Id,
+  newest: Pair,
+  approved: Approved,
+  shown: Site,
+) -> Bool {
   chosen = edition_with(id, newest, approved, shown) catch _ { return false }
-  not shown.has_contents_pages_of(chosen)
+  not shown.has_tables_of_contents_of(chosen)
 }
 
 // Of two wordings that give the very same pages, it returns the one that was approved later.

@@ -1,7 +1,7 @@
 // Turns an edition into two static sites, en/ and fr/, whose pages have the same names.
 import html
 import markup
-import ./contents
+import ./manifest
 import ./edition { Edition }
 import ./entry { Id, Language }
 import ./layout { Address, Line, Link, Page, Run }
@@ -31,7 +31,7 @@ pub fn render(chosen: Edition) -> Files {
 
   ids = chosen.pairs.keys().sorted_by(id => id.sort_key())
   var files = Files()
-  files[contents.file_name] = contents.encode(chosen, ids)
+  files[manifest.file_name] = manifest.encode(chosen, ids)
   addresses = addresses_of(ids)
   prove every id: Id { ids.has(id) == chosen.pairs.has(id) }
   for at, address in addresses {

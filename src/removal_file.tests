@@ -1,4 +1,4 @@
-import ./contents { Listing }
+import ./manifest { Listing }
 import ./helpers { id, pair_of }
 
 fn sample() -> Removals {

@@ -1,7 +1,7 @@
 // What the editors have taken back: the pairs that they withdrew and the entries that they retired.
 // An approval itself is never removed, so this decides which of them still count.
 import json { Json }
-import ./contents { Listing }
+import ./manifest { Listing }
 import ./edition { Approved }
 import ./entry { Id, Language }
 import ./pair { Pair }
@@ -112,12 +112,12 @@ pub fn Removals.highest_number(self, id: Id, language: Language) -> Int {
     }
   }
 
-  contents.highest_number(@withdrawals.keys(), id, language)
+  manifest.highest_number(@withdrawals.keys(), id, language)
 }
 
 // Whether a live pair still has an approval that counts, or else was taken back on purpose.
 pub spec fn is_accounted_for(listing: Listing, remaining: Approved, removed: Removals) -> Bool {
-  contents.is_approved(listing, remaining)
+  manifest.is_approved(listing, remaining)
     or removed.retirements.get(listing.id) == true
     or (removed.withdrawals.has(listing) and removed.withdrawals[listing].size == 0)
 }
@@ -128,7 +128,7 @@ pub fn Removals.lost(self, listed: Set<Listing>, remaining: Approved) -> List<Li
     result.has(listing) == (listed.has(listing) and not is_accounted_for(listing, remaining, self))
   }
 
-  contents.lost(listed, remaining)
+  manifest.lost(listed, remaining)
     .filter(listing => not @is_withdrawn(listing) and not @is_retired(listing.id))
 }
 

@@ -1,7 +1,7 @@
 // Words what the commands tell the editors.
 import unicode
 import ./one_entry { Obstacle }
-import ./contents { Listing }
+import ./manifest { Listing }
 import ./edition { Edition }
 import ./entry { Id }
 import ./history { Line }

@@ -1,6 +1,6 @@
 // What readers have. An edition lists its pairs by their numbers, but a draft can be edited in
 // place and approved again, so only the pages themselves tell which wording is live.
-import ./contents { Listing }
+import ./manifest { Listing }
 import ./edition { Approved, Edition }
 import ./entry { Id, Language }
 import ./layout { Address, Page }
@@ -106,7 +106,7 @@ fn Site.has_page_of(self, id: Id, candidate: Pair, language: Language) -> Bool {
 }
 
 // Whether readers have this edition's table of contents, in both languages.
-pub fn Site.has_contents_pages_of(self, chosen: Edition) -> Bool {
+pub fn Site.has_tables_of_contents_of(self, chosen: Edition) -> Bool {
   Language.all.all(language => {
     address = Address { language, id: none }
     @files.get(address) is some(file) and file == pages.html_of(layout.page(chosen, address)).bytes

@@ -1,4 +1,4 @@
-import ./contents
+import ./manifest
 import ./helpers { id, pair_of, revision, site_of }
 
 fn files_of(fees: Pair) -> pages.Files {
@@ -46,7 +46,7 @@ test "a damaged page isn't recognized, but a page that links to it is" {
 
 test "an entry is live if it's listed, or has a page in either language" {
   var files = files_of(pair_of(1, 1))
-  files[contents.file_name] = "late en 1 = fr 1\n"
+  files[manifest.file_name] = "late en 1 = fr 1\n"
   _ = files.swap_remove("en/section-fees.html")
   expect site_of(files).entries == Set.of([id("late"), id("fees"), id("term:child")])
 }

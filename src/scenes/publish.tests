@@ -326,7 +326,7 @@ test "a publish takes turns with the approval that lets it through" with scenari
   })
 }
 
-test "nothing counts as lost if the live edition has no list of pairs" with scenarios {
+test "nothing counts as lost if the live edition has no manifest" with scenarios {
   with_workspace(() => {
     write_file(fees_approvals, publish_raised_fee())
     place = each("editions/1", "editions/1/contents.txt")

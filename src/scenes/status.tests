@@ -99,7 +99,7 @@ test "status and recover say that publishing is stopped" with scenarios {
   })
 }
 
-test "lost pairs are listed in the order of the contents, before what's held back" with scenarios {
+test "lost pairs are listed in the order of the manifest, before what's held back" with scenarios {
   with_workspace(() => {
     for name in ["term:a", "10", "9"] { approve_both(name, 1, "Title", "Titre") }
     approve_both("apply", 1, "Apply\n[[9]]", "Demande\n[[9]]")

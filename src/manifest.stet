@@ -1,5 +1,6 @@
-// Each edition has a file that lists its pairs, with a line such as "fees en 2 = fr 1" for each.
-// It's the only record of what's live that doesn't depend on the approvals.
+// An edition's manifest is the file that lists its pairs, with a line such as "fees en 2 = fr 1"
+// for each. It's the only record of what's live that doesn't depend on the approvals. Despite the
+// file's name, it isn't the table of contents, which is a page for readers.
 import json { Json }
 import ./edition { Approved, Edition }
 import ./entry { Id, Language }

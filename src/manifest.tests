@@ -1,7 +1,7 @@
 import ./edition
 import ./helpers { id, pair_of }
 
-test "the contents read back as the edition's pairs" (pairs: Map<Id, (Number, Number)>) {
+test "a manifest reads back as the edition's pairs" (pairs: Map<Id, (Number, Number)>) {
   var approved = Approved(), expected = List<Listing>()
   for name, (english, french) in pairs {
     approved[name] = [pair_of(english, french)]
