@@ -2,7 +2,7 @@
 // for each. It's the only record of what's live that doesn't depend on the approvals. Despite the
 // file's name, it isn't the table of contents, which is a page for readers.
 import json { Json }
-import ./edition { Approved, Edition }
+import ./edition { Edition }
 import ./entry { Id, Language }
 import ./pair { Number, Pair }
 
@@ -71,25 +71,4 @@ pub fn highest_number(listings: [Listing], id: Id, language: Language) -> Int {
   }
 
   highest
-}
-
-// Whether its entry has an approved pair with its two numbers.
-pub spec fn is_approved(listing: Listing, approved: Approved) -> Bool {
-  approved.has(listing.id) and any kept in approved[listing.id] {
-    kept.english.number == listing.english and kept.french.number == listing.french
-  }
-}
-
-// Keeps the order in which they're listed.
-pub fn lost(listed: Set<Listing>, approved: Approved) -> List<Listing> {
-  claim every listing: Listing {
-    result.has(listing) == (listed.has(listing) and not is_approved(listing, approved))
-  }
-
-  listed.keys().filter(listing => {
-    pairs = approved.get(listing.id) else return true
-    not pairs.any(
-      kept => kept.english.number == listing.english and kept.french.number == listing.french
-    )
-  })
 }

@@ -1,4 +1,4 @@
-import ./edition
+import ./edition { Approved }
 import ./helpers { id, pair_of }
 
 test "a manifest reads back as the edition's pairs" (pairs: Map<Id, (Number, Number)>) {

@@ -115,9 +115,16 @@ pub fn Removals.highest_number(self, id: Id, language: Language) -> Int {
   manifest.highest_number(@withdrawals.keys(), id, language)
 }
 
+// Whether its entry has an approved pair with its two numbers.
+spec fn is_approved(listing: Listing, approved: Approved) -> Bool {
+  approved.has(listing.id) and any kept in approved[listing.id] {
+    kept.english.number == listing.english and kept.french.number == listing.french
+  }
+}
+
 // Whether a live pair still has an approval that counts, or else was taken back on purpose.
 pub spec fn is_accounted_for(listing: Listing, remaining: Approved, removed: Removals) -> Bool {
-  manifest.is_approved(listing, remaining)
+  is_approved(listing, remaining)
     or removed.retirements.get(listing.id) == true
     or (removed.withdrawals.has(listing) and removed.withdrawals[listing].size == 0)
 }
@@ -128,8 +135,22 @@ pub fn Removals.lost(self, listed: Set<Listing>, remaining: Approved) -> List<Li
     result.has(listing) == (listed.has(listing) and not is_accounted_for(listing, remaining, self))
   }
 
-  manifest.lost(listed, remaining)
+  without_approval(listed, remaining)
     .filter(listing => not @is_withdrawn(listing) and not @is_retired(listing.id))
+}
+
+// Keeps the order in which they're listed.
+fn without_approval(listed: Set<Listing>, approved: Approved) -> List<Listing> {
+  claim every listing: Listing {
+    result.has(listing) == (listed.has(listing) and not is_approved(listing, approved))
+  }
+
+  listed.keys().filter(listing => {
+    pairs = approved.get(listing.id) else return true
+    not pairs.any(
+      kept => kept.english.number == listing.english and kept.french.number == listing.french
+    )
+  })
 }
 
 // Leaves out the retired entries, and the withdrawn pairs of the others.
