@@ -1,10 +1,10 @@
 // Each revision is a text file, such as drafts/section-fees/en-2.txt. Saving only adds files.
 import io
-import ./manifest { Listing }
 import ./edition { Approved }
 import ./entry { Id, Language }
 import ./holdups { Draft, Latest }
 import ./live
+import ./manifest { Listing }
 import ./pair { Number, Pair, Revision }
 import ./removals { Removals }
 import ./wording { Wording }

@@ -1,6 +1,6 @@
-import ./manifest
 import ./edition { Approved }
 import ./entry { Id }
+import ./manifest
 import ./pages
 import ./pair { Number, Pair, Revision }
 import ./site { PageFiles, Site }

@@ -1,6 +1,6 @@
 // Works out what became of each pair that an entry has had.
-import ./manifest { Listing }
 import ./entry { Id }
+import ./manifest { Listing }
 import ./pair { Pair }
 import ./removals { Removals }
 

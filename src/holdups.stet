@@ -1,7 +1,7 @@
 // Works out what isn't published, and which translations it's waiting for.
-import ./manifest { Listing }
 import ./edition { Approved, Edition }
 import ./entry { Id, Language }
+import ./manifest { Listing }
 import ./pair { Mismatch, Number, Pair, Revision }
 import ./removals { Removals }
 

@@ -12,9 +12,9 @@
 import file_details
 import io
 import ./approvals
-import ./manifest { Listing }
 import ./edition { Approved, Edition }
 import ./entry { Id, Language }
+import ./manifest { Listing }
 import ./pages { Files }
 import ./pair { Pair }
 import ./removal_file

@@ -1,15 +1,15 @@
 import cli
 import io
 import system
-import ./one_entry
 import ./approvals
-import ./manifest { Listing }
 import ./drafts
 import ./edition { Approved, Edition }
 import ./entry { Id, Language }
 import ./history
 import ./holdups
 import ./live
+import ./manifest { Listing }
+import ./one_entry
 import ./pair { Number, Pair, Revision }
 import ./removal_file
 import ./removals { Change, Removals }

@@ -1,10 +1,10 @@
 // Turns an edition into two static sites, en/ and fr/, whose pages have the same names.
 import html
 import markup
-import ./manifest
 import ./edition { Edition }
 import ./entry { Id, Language }
 import ./layout { Address, Line, Link, Page, Run }
+import ./manifest
 
 // The text of each file, by its path inside the edition's folder.
 pub type Files = Map<Text, Text>

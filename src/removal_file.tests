@@ -1,5 +1,5 @@
-import ./manifest { Listing }
 import ./helpers { id, pair_of }
+import ./manifest { Listing }
 
 fn sample() -> Removals {
   Removals()

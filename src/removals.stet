@@ -1,9 +1,9 @@
 // What the editors have taken back: the pairs that they withdrew and the entries that they retired.
 // An approval itself is never removed, so this decides which of them still count.
 import json { Json }
-import ./manifest { Listing }
 import ./edition { Approved }
 import ./entry { Id, Language }
+import ./manifest { Listing }
 import ./pair { Pair }
 
 // The two wordings of a pair.

@@ -1,12 +1,12 @@
 // Words what the commands tell the editors.
 import unicode
-import ./one_entry { Obstacle }
-import ./manifest { Listing }
 import ./edition { Edition }
 import ./entry { Id }
 import ./history { Line }
 import ./holdups { HeldBack, Holdup, Need }
 import ./live { Published, Recovery, State }
+import ./manifest { Listing }
+import ./one_entry { Obstacle }
 import ./removals { Removals }
 
 pub fn recovery(outcome: Recovery) -> Text {

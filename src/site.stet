@@ -1,9 +1,9 @@
 // What readers have. An edition lists its pairs by their numbers, but a draft can be edited in
 // place and approved again, so only the pages themselves tell which wording is live.
-import ./manifest { Listing }
 import ./edition { Approved, Edition }
 import ./entry { Id, Language }
 import ./layout { Address, Page }
+import ./manifest { Listing }
 import ./pages
 import ./pair { Pair }
 import ./titles { Clues }

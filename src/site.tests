@@ -1,5 +1,5 @@
-import ./manifest
 import ./helpers { id, pair_of, revision, site_of }
+import ./manifest
 
 fn files_of(fees: Pair) -> pages.Files {
   var approved = edition.Approved()

@@ -1,9 +1,9 @@
 // Works out which title an entry was published under, since links to it show that. Its page or the
 // contents may have been changed by hand, and its approval may be gone, so no one of them will do.
-import ./manifest { Listing }
 import ./edition { Approved }
 import ./entry { Language }
 import ./layout { Address }
+import ./manifest { Listing }
 import ./pages
 
 // What tells of one entry's title in one language.
