@@ -1,9 +1,9 @@
 import ./edition { Approved }
 import ./entry { Id }
 import ./manifest
-import ./pages
+import ./pages { PageFiles }
 import ./pair { Number, Pair, Revision }
-import ./site { PageFiles, Site }
+import ./site { Site }
 import ./wording
 
 pub fn id(text: Str) -> Id { Id.parse(text) else panic("a test's id is valid") }
@@ -31,5 +31,5 @@ pub fn site_of(files: pages.Files) -> Site {
     if pages.address_of(path) is some(address) { found[address] = copy text.bytes }
   }
 
-  Site(manifest.decode(files[manifest.file_name]), found, Approved())
+  Site.from_pages(manifest.decode(files[manifest.file_name]), found)
 }

@@ -12,14 +12,14 @@
 import file_details
 import io
 import ./approvals
-import ./edition { Approved, Edition }
+import ./edition { Edition }
 import ./entry { Id, Language }
 import ./manifest { Listing }
-import ./pages { Files }
+import ./pages { Files, PageFiles }
 import ./pair { Pair }
 import ./removal_file
 import ./removals { Removals }
-import ./site { PageFiles, Site }
+import ./site { Site }
 import ./workspace { Refusal, Workspace }
 
 const live_link = "live"
@@ -278,7 +278,10 @@ fn is_cleared(space: Workspace, number: Int) -> Bool {
   removed = removal_file.load(space)
   if removed == Removals() { return true }
   saved = space.folder.read(manifest_path(number))
-  staged = Site(manifest.decode(saved), pages_of(space.folder, number), Approved())
+
+  // Only the approvals of entries with withdrawn numbers are read, so damage to another's doesn't
+  // discard the edition.
+  staged = Site.from_pages(manifest.decode(saved), pages_of(space.folder, number))
   if manifest.ends_mid_line(saved) or not staged.lists_every_entry() { return false }
   for listing in staged.listed {
     invariant every done in staged.listed { _rest.has(done) or may_go_out(done, staged, removed) }

@@ -467,8 +467,7 @@ fn send_one_entry(space: Workspace, id: Id) -> Text {
   removal_file.make_durable(space)
   removed = removal_file.load(space)
   recorded = approvals.load_all(space)
-  var shown = Site(live.listed_pairs(space), live.page_files(space), recorded)
-  shown.settle_title(id, recorded)
+  shown = Site.for_replacing(id, live.listed_pairs(space), live.page_files(space), recorded)
   approved = removed.remaining(recorded)
   newest = one_entry.newest_pair(id, approved)
   if newest is some(wanted)

@@ -9,6 +9,9 @@ import ./manifest
 // The text of each file, by its path inside the edition's folder.
 pub type Files = Map<Text, Text>
 
+// The file of each page that was read back from an edition's folder.
+pub type PageFiles = Map<Address, List<u8>>
+
 const style: Html = embed "style.html"
 
 // Whether the file at this address is the HTML of the page that's laid out for it.
