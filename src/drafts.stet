@@ -1,9 +1,9 @@
 // Each revision is a text file, such as drafts/section-fees/en-2.txt. Saving only adds files.
 import io
 import ./edition { Approved }
+import ./edition_files
 import ./entry { Id, Language }
 import ./holdups { Draft, Latest }
-import ./live
 import ./manifest { Listing }
 import ./pair { Number, Pair, Revision }
 import ./removals { Removals }
@@ -72,7 +72,7 @@ pub fn save(
 
   // And for the one that readers have, even if every other trace of it is gone.
   claim if succeeds {
-    live.listed_pairs failed or any live.listed_pairs(_) returned listed {
+    edition_files.live_pairs failed or any edition_files.live_pairs(_) returned listed {
       every listing in listed {
         listing.id != id
           or listing.number(language) < result.number
@@ -82,7 +82,7 @@ pub fn save(
   }
 
   // Editors have to be able to save, whatever has happened to the live edition.
-  shown = live.listed_pairs(space) catch _ { Set<Listing>() }
+  shown = edition_files.live_pairs(space) catch _ { Set<Listing>() }
   space.folder.make_folders(folder_of(id))
   var highest = max(pair.highest_number(pairs, language), removed.highest_number(id, language))
   highest = max(highest, manifest.highest_number(shown.keys(), id, language))

@@ -13,106 +13,21 @@ import file_details
 import io
 import ./approvals
 import ./edition { Edition }
+import ./edition_files { holds, linked_edition, live_link, manifest_path, pages_of, path_of }
 import ./entry { Id, Language }
 import ./manifest { Listing }
-import ./pages { Files, PageFiles }
+import ./pages { Files }
 import ./pair { Pair }
 import ./removal_file
 import ./removals { Removals }
 import ./site { Site }
 import ./workspace { Refusal, Workspace }
 
-const live_link = "live"
 const next_link = "next"
 const staging = "editions/staging"
 
 pub type Recovery = not_needed | discarded | finished(Int)
 pub data Published { number: Int, is_new: Bool }
-pub type State = unpublished | current(Int) | outdated(Int)
-
-// Compares what readers have with this edition.
-pub fn state(space: Workspace, chosen: Edition) -> State {
-  number = linked_edition(space.folder, live_link) else return :unpublished
-  if holds(space.folder, number, pages.render(chosen)) {
-    :current(number)
-  } else {
-    :outdated(number)
-  }
-}
-
-// Whether the edition was seen not to be a folder, or its manifest not to be a plain file.
-spec fn lacks_manifest(number: Int) -> Bool {
-  any io.Folder.stat(_, path) returned found {
-    (path == path_of(number) and found?.kind != :folder)
-      or (path == manifest_path(number) and found?.kind != :file)
-  }
-}
-
-// Returns the pairs that readers have. An edition that has lost its manifest has none.
-pub fn listed_pairs(space: Workspace) -> Set<Listing> {
-  claim never uses files except [files.read]
-
-  // They come from the live edition's own file. No failure to read it is taken for an empty list.
-  claim if succeeds {
-    any linked_edition(_, link) returned linked {
-      link == live_link
-        and if linked is some(number) {
-          lacks_manifest(number) or any io.Folder.read(_, path, _) returned saved {
-            path == manifest_path(number) and identical(result, manifest.decode(saved))
-          }
-        }
-    }
-  }
-
-  folder = space.folder
-  number = linked_edition(folder, live_link) else return Set()
-  if not has_manifest(folder, number) { return Set() }
-  manifest.decode(folder.read(manifest_path(number)))
-}
-
-fn has_manifest(folder: io.Folder, number: Int) -> Bool {
-  folder.stat(path_of(number))?.kind == :folder
-    and folder.stat(manifest_path(number))?.kind == :file
-}
-
-// Returns the pages that readers have. A damaged edition is never taken for an empty one.
-pub fn page_files(space: Workspace) -> PageFiles {
-  claim never uses files except [files.read]
-
-  claim if succeeds {
-    any linked_edition(_, link) returned linked {
-      link == live_link
-        and if linked is some(number) {
-          has_manifest(number: number) returned true
-        } else {
-          result.is_empty()
-        }
-    }
-  }
-
-  folder = space.folder
-  number = linked_edition(folder, live_link) else return PageFiles()
-  if not has_manifest(folder, number) {
-    fail Refusal {
-      message: "the live edition has lost its {manifest.file_name}, so restore it, or else use a "
-        + "plain `publish`, which sends out all that's ready",
-    }
-  }
-
-  pages_of(folder, number)
-}
-
-fn pages_of(folder: io.Folder, number: Int) -> PageFiles {
-  var found = PageFiles()
-  top = path_of(number)
-  for item in folder.walk(top, _ => true) {
-    if item.stat.kind is :file and pages.address_of(item.name) is some(address) {
-      found[address] = folder.read("{top}/{item.name}")
-    }
-  }
-
-  found
-}
 
 // Whether a look for the edition's folder gave this answer.
 spec fn was_found(number: Int, answer: Bool) -> Bool {
@@ -436,32 +351,6 @@ fn stage(folder: io.Folder, files: Files) {
   folder.sync_tree(staging)
 }
 
-spec fn was_read(number: Int, name: Str, text: Str) -> Bool {
-  any io.Folder.read(_, path, _) returned found {
-    path == "{path_of(number)}/{name}" and found == text.bytes
-  }
-}
-
-// Compares the files themselves, so that publishing also repairs a live page that was tampered
-// with.
-fn holds(folder: io.Folder, number: Int, files: Files) -> Bool {
-  // An edition never passes for current while it lacks a page, or has other wording on one.
-  claim if succeeds and result {
-    every name, text in files { was_read(number, name, text) }
-  }
-
-  top = path_of(number)
-  if folder.stat(top)?.kind != :folder { return false }
-  found = folder.walk(top, _ => true).filter(item => item.stat.kind is not :folder)
-  if found.size != files.size { return false }
-  if not found.all(item => item.stat.kind is :file and files.has(item.name)) { return false }
-  for path, text in files {
-    if folder.read("{top}/{path}") != text.bytes { return false }
-  }
-
-  true
-}
-
 fn unused_number(folder: io.Folder, current: Int?) -> Int {
   // The staging can't be renamed over an edition that a reader may be in.
   claim if succeeds {
@@ -482,30 +371,3 @@ fn unused_number(folder: io.Folder, current: Int?) -> Int {
 
   highest.checked_add(1) else fail folder.error(path_of(highest), :too_large)
 }
-
-// Returns none if there's no such link. The edition that it names may not exist.
-fn linked_edition(folder: io.Folder, link: Str) -> Int? {
-  claim if succeeds {
-    if result is some(number) {
-      any file_details.link_target_in(_, path) returned target {
-        path == link and target.utf8_lossy() == path_of(number)
-      }
-    } else {
-      io.Folder.stat(path: link) returned none
-    }
-  }
-
-  stat = try folder.stat(link)
-  if stat.kind is :link {
-    target = file_details.link_target_in(folder, link).utf8_lossy()
-    if target.trim_prefix("{workspace.editions}/").to_int() is some(number)
-        and target == path_of(number) {
-      return number
-    }
-  }
-
-  fail Refusal { message: "{folder.name_of(link)} isn't a link to an edition, so move it away" }
-}
-
-fn path_of(number: Int) -> Text { "{workspace.editions}/{number}" }
-fn manifest_path(number: Int) -> Text { "{path_of(number)}/{manifest.file_name}" }

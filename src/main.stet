@@ -4,6 +4,7 @@ import system
 import ./approvals
 import ./drafts
 import ./edition { Approved, Edition }
+import ./edition_files
 import ./entry { Id, Language }
 import ./history
 import ./holdups
@@ -199,7 +200,7 @@ claim before live.publish(_, _) {
 }
 
 spec fn found_nothing_lost() -> Bool {
-  any live.listed_pairs(_) returned listed {
+  any edition_files.live_pairs(_) returned listed {
     every removals.Removals.remaining(removed, _) returned approved {
       every listing in listed { removals.is_accounted_for(listing, approved, removed) }
     }
@@ -242,8 +243,8 @@ spec fn was_made_for_one_entry(chosen: Edition, removed: Removals, name: Str) ->
 }
 
 spec fn was_live(shown: Site) -> Bool {
-  (any live.listed_pairs(_) returned listed { identical(listed, shown.listed) })
-    and any live.page_files(_) returned files { identical(files, shown.files) }
+  (any edition_files.live_pairs(_) returned listed { identical(listed, shown.listed) })
+    and any edition_files.live_pages(_) returned files { identical(files, shown.files) }
 }
 
 spec fn spares_others(name: Str, removed: Removals, change: Change) -> Bool {
@@ -365,7 +366,7 @@ fn reinstate(path: Path, id: Id) -> Text {
 fn show_history(space: Workspace, id: Id) -> Text {
   removed = removal_file.load(space)
   check_known(space, removed, id)
-  lines = history.of(id, approvals.load_if_any(space, id), removed, live.listed_pairs(space))
+  lines = history.of(id, approvals.load_if_any(space, id), removed, edition_files.live_pairs(space))
   report.history_of(id, removed.is_retired(id), lines)
 }
 
@@ -374,7 +375,7 @@ fn check_known(space: Workspace, removed: Removals, id: Id) {
   is_known = not approvals.load_if_any(space, id).is_empty()
     or removed.mentions(id)
     or drafts.has_any(space, id)
-    or live.listed_pairs(space).any(listing => listing.id == id)
+    or edition_files.live_pairs(space).any(listing => listing.id == id)
   if not is_known { fail Refusal { message: "{id} was never saved or approved" } }
 }
 
@@ -382,7 +383,7 @@ fn check_known(space: Workspace, removed: Removals, id: Id) {
 fn was_ever_approved(space: Workspace, removed: Removals, listing: Listing) -> Bool {
   approvals.load_if_any(space, listing.id).any(found => Listing.of(listing.id, found) == listing)
     or removed.withdrawals.has(listing)
-    or live.listed_pairs(space).has(listing)
+    or edition_files.live_pairs(space).has(listing)
 }
 
 // Drafts are read only for this report, and so never before the link is flipped.
@@ -396,7 +397,7 @@ fn publish(path: Path, accept_loss: Bool, edit output: Text) {
 
   // The live pairs are read once recovery is over, and from then on only `live.publish` writes. So
   // a refusal leaves readers with what recovery gave them.
-  claim before live.listed_pairs(_) { live.recover returned _ }
+  claim before edition_files.live_pairs(_) { live.recover returned _ }
   claim live.recover.calls.size <= 1
   claim never uses files except [
     files.read,
@@ -419,7 +420,7 @@ fn publish(path: Path, accept_loss: Bool, edit output: Text) {
   removed = removal_file.load(space)
   approved = removed.remaining(approvals.load_all(space))
   if not accept_loss {
-    lost = removed.lost(live.listed_pairs(space), approved)
+    lost = removed.lost(edition_files.live_pairs(space), approved)
     if not lost.is_empty() { fail Refusal { message: report.loss_refusal(lost) } }
   }
 
@@ -431,8 +432,8 @@ fn publish(path: Path, accept_loss: Bool, edit output: Text) {
 fn publish_only(path: Path, id: Id, edit output: Text) {
   // As in a plain publish, what's live is read once recovery is over, and from then on only
   // `live.publish` writes.
-  claim before live.listed_pairs(_) { live.recover returned _ }
-  claim before live.page_files(_) { live.recover returned _ }
+  claim before edition_files.live_pairs(_) { live.recover returned _ }
+  claim before edition_files.live_pages(_) { live.recover returned _ }
   claim live.recover.calls.size <= 1
   claim never uses files except [
     files.read,
@@ -467,7 +468,12 @@ fn send_one_entry(space: Workspace, id: Id) -> Text {
   removal_file.make_durable(space)
   removed = removal_file.load(space)
   recorded = approvals.load_all(space)
-  shown = Site.for_replacing(id, live.listed_pairs(space), live.page_files(space), recorded)
+  shown = Site.for_replacing(
+    id,
+    edition_files.live_pairs(space),
+    edition_files.live_pages(space),
+    recorded,
+  )
   approved = removed.remaining(recorded)
   newest = one_entry.newest_pair(id, approved)
   if newest is some(wanted)
@@ -503,8 +509,8 @@ fn status(space: Workspace) -> Text {
   removed = removal_file.load(space)
   approved = removed.remaining(approvals.load_all(space))
   chosen = edition.assemble(approved)
-  report.state(live.state(space, chosen), chosen)
-    + report.losses(removed.lost(live.listed_pairs(space), approved))
+  report.state(edition_files.live_state(space, chosen), chosen)
+    + report.losses(removed.lost(edition_files.live_pairs(space), approved))
     + backlog(space, approved, chosen, removed)
 }
 

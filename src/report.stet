@@ -1,10 +1,11 @@
 // Words what the commands tell the editors.
 import unicode
 import ./edition { Edition }
+import ./edition_files { State }
 import ./entry { Id }
 import ./history { Line }
 import ./holdups { HeldBack, Holdup, Need }
-import ./live { Published, Recovery, State }
+import ./live { Published, Recovery }
 import ./manifest { Listing }
 import ./one_entry { Obstacle }
 import ./removals { Removals }
