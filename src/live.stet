@@ -11,16 +11,12 @@
 // never changed or removed, since a reader may still be in it.
 import file_details
 import io
-import ./approvals
+import ./clearance { is_cleared, was_cleared }
 import ./edition { Edition }
-import ./edition_files { holds, linked_edition, live_link, manifest_path, pages_of, path_of }
-import ./entry { Id, Language }
-import ./manifest { Listing }
+import ./edition_files { holds, linked_edition, live_link, path_of }
+import ./entry { Language }
 import ./pages { Files }
-import ./pair { Pair }
 import ./removal_file
-import ./removals { Removals }
-import ./site { Site }
 import ./workspace { Refusal, Workspace }
 
 const next_link = "next"
@@ -42,47 +38,6 @@ spec fn is_above_live(number: Int) -> Bool {
 
 spec fn is_superseded(number: Int) -> Bool {
   any linked_edition(_, link) returned some(current) { link == live_link and number <= current }
-}
-
-// Whether this is what the edition's own files were read as.
-spec fn is_edition(number: Int, staged: Site) -> Bool {
-  (any pages_of(_, read_from) returned files {
-    read_from == number and identical(files, staged.files)
-  })
-    and any io.Folder.read(_, path, _) returned saved {
-      path == manifest_path(number)
-        and manifest.decode(saved) returns _
-        and identical(staged.listed, manifest.decode(saved))
-    }
-}
-
-spec fn has_nothing_taken_back(staged: Site, removed: Removals) -> Bool {
-  (every id in staged.entries {
-    any listing in staged.listed { listing.id == id }
-  }) and every listing in staged.listed { may_go_out(listing, staged, removed) }
-}
-
-// Whether the entry isn't retired. If its numbers were ever withdrawn, its pages have to be those
-// of a wording that has been approved since.
-spec fn may_go_out(listing: Listing, staged: Site, removed: Removals) -> Bool {
-  not removed.is_retired(listing.id)
-    and if removed.withdrawals.has(listing) {
-      any kept: Pair { is_shown_and_allowed(listing.id, kept, staged, removed) }
-    }
-}
-
-spec fn is_shown_and_allowed(id: Id, kept: Pair, staged: Site, removed: Removals) -> Bool {
-  staged.shows(id, kept) returns _
-    and staged.shows(id, kept)
-    and not removals.is_barred(removed, id, kept)
-}
-
-spec fn was_cleared(number: Int) -> Bool {
-  any removal_file.load(_) returned removed {
-    removed == Removals() or any site.Site.new(_, _, _) returned staged {
-      is_edition(number, staged) and has_nothing_taken_back(staged, removed)
-    }
-  }
 }
 
 spec fn is_next_gone() -> Bool {
@@ -184,45 +139,6 @@ pub fn recover(space: Workspace) -> Recovery {
   folder.remove(next_link)  // Even with no link, this syncs, in case step 4 wasn't durable.
   folder.remove_tree(staging)
   if was_interrupted { :discarded } else { :not_needed }
-}
-
-// Whether the edition is known to have no withdrawn wording and no retired entry.
-fn is_cleared(space: Workspace, number: Int) -> Bool {
-  claim if succeeds and result { was_cleared(number) }
-
-  removed = removal_file.load(space)
-  if removed == Removals() { return true }
-  saved = space.folder.read(manifest_path(number))
-
-  // Only the approvals of entries with withdrawn numbers are read, so damage to another's doesn't
-  // discard the edition.
-  staged = Site.from_pages(manifest.decode(saved), pages_of(space.folder, number))
-  if manifest.ends_mid_line(saved) or not staged.lists_every_entry() { return false }
-  for listing in staged.listed {
-    invariant every done in staged.listed { _rest.has(done) or may_go_out(done, staged, removed) }
-
-    if removed.is_retired(listing.id) { return false }
-    if removed.withdrawals.has(listing) {
-      recorded = approvals.load_if_any(space, listing.id)
-      if not is_approved_again(listing.id, recorded, staged, removed) { return false }
-    }
-  }
-
-  prove is_edition(number, staged)
-  prove has_nothing_taken_back(staged, removed)
-  true
-}
-
-// One pair of numbers may stand for several wordings, and some of those may give the same pages.
-fn is_approved_again(id: Id, recorded: [Pair], staged: Site, removed: Removals) -> Bool {
-  claim if result {
-    any kept in recorded {
-      staged.shows(id, kept) and not removals.is_barred(removed, id, kept)
-    }
-  }
-
-  recorded.any(candidate => staged.shows(id, candidate) and removed.allows(id, candidate))
-    and recorded.all(candidate => removed.allows(id, candidate) or not staged.shows(id, candidate))
 }
 
 spec fn was_staged(name: Str, text: Str) -> Bool {
