@@ -2,7 +2,7 @@
 // one of its wordings, or retired one of its entries, since it was staged.
 import io
 import ./approvals
-import ./edition_files { manifest_path, pages_of }
+import ./edition_files { manifest_path, pages_of, read_manifest }
 import ./entry { Id }
 import ./manifest { Listing }
 import ./pair { Pair }
@@ -58,7 +58,10 @@ pub fn is_cleared(space: Workspace, number: Int) -> Bool {
 
   removed = removal_file.load(space)
   if removed == Removals() { return true }
-  saved = space.folder.read(manifest_path(number))
+
+  // Unlike `live_pairs`, this needs the whole manifest, since a missing line may be a withdrawn
+  // one.
+  saved = read_manifest(space.folder, number) else return false
 
   // Only the approvals of entries with withdrawn numbers are read, so damage to another's doesn't
   // discard the edition.

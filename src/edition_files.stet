@@ -54,7 +54,8 @@ spec fn lacks_manifest(number: Int) -> Bool {
   }
 }
 
-// Returns the pairs that readers have. An edition that has lost its manifest has none.
+// Returns the pairs that readers have. It makes do with whatever is left of the manifest, so that a
+// plain publish can still replace a damaged edition.
 pub fn live_pairs(space: Workspace) -> Set<Listing> {
   claim never uses files except [files.read]
 
@@ -70,10 +71,14 @@ pub fn live_pairs(space: Workspace) -> Set<Listing> {
     }
   }
 
-  folder = space.folder
-  number = linked_edition(folder, live_link) else return Set()
-  if not has_manifest(folder, number) { return Set() }
-  manifest.decode(folder.read(manifest_path(number)))
+  number = linked_edition(space.folder, live_link) else return Set()
+  saved = read_manifest(space.folder, number) else return Set()
+  manifest.decode(saved)
+}
+
+// Returns none if the edition has lost it, as when a link or a folder has taken its name.
+pub fn read_manifest(folder: io.Folder, number: Int) -> List<u8>? {
+  if has_manifest(folder, number) { folder.read(manifest_path(number)) } else { none }
 }
 
 fn has_manifest(folder: io.Folder, number: Int) -> Bool {
