@@ -111,33 +111,44 @@ pub fn recover(space: Workspace) -> Recovery {
     }
   }
 
-  folder = space.folder
-  staged = linked_edition(folder, next_link)
-  if staged is some(number) and folder.exists(path_of(number)) {
-    current = linked_edition(folder, live_link)
-    is_newer = if current is some(shown) { number > shown } else { true }
+  staged = linked_edition(space.folder, next_link)
+  outcome = if staged is some(number) and should_finish(space, number) {
+    finish(space, number)
+  } else {
+    discard(space.folder, has_link: staged is not none)
+  }
 
-    // If there's no telling, discarding is safe, since the next publish makes the edition afresh.
-    if is_newer and (is_cleared(space, number) catch _ { false }) {
-      removal_file.make_durable(space)
-      folder.sync(workspace.editions)  // The crash may have come before step 3 was durable.
-      folder.rename(next_link, live_link)
-
-      // Step 3 moved this edition's own staging, but another may have come from a backup.
-      folder.remove_tree(staging) catch e {
-        fail Refusal {
-          message: "finished an interrupted publish of edition {number}, but can't clear the "
-            + "staging: {e.unquoted()}",
-        }
-      }
-
-      return :finished(number)
+  // Step 3 moved a finished edition's own staging, but another may have come from a backup.
+  space.folder.remove_tree(staging) catch e {
+    :finished(number) = outcome else fail e
+    fail Refusal {
+      message: "finished an interrupted publish of edition {number}, but can't clear the "
+        + "staging: {e.unquoted()}",
     }
   }
 
-  was_interrupted = staged is not none or folder.exists(staging)
+  outcome
+}
+
+// Whether the edition that `next` names is whole, is newer than the live one, and may still go out.
+fn should_finish(space: Workspace, number: Int) -> Bool {
+  if not space.folder.exists(path_of(number)) { return false }
+  if linked_edition(space.folder, live_link) is some(current) and number <= current { return false }
+
+  // If there's no telling, discarding is safe, since the next publish makes the edition afresh.
+  is_cleared(space, number) catch _ { false }
+}
+
+fn finish(space: Workspace, number: Int) -> Recovery {
+  removal_file.make_durable(space)
+  space.folder.sync(workspace.editions)  // The crash may have come before step 3 was durable.
+  space.folder.rename(next_link, live_link)
+  :finished(number)
+}
+
+fn discard(folder: io.Folder, has_link: Bool) -> Recovery {
+  was_interrupted = has_link or folder.exists(staging)
   folder.remove(next_link)  // Even with no link, this syncs, in case step 4 wasn't durable.
-  folder.remove_tree(staging)
   if was_interrupted { :discarded } else { :not_needed }
 }
 
