@@ -70,12 +70,15 @@ Withdraw is cli.Cli {
 Retire is cli.Cli { accept_knock_on as "--accept-knock-on" }
 Publish is cli.Cli { accept_loss as "--accept-loss", only as "--only ID" }
 
-// Only the last eight of these change any file, and each of them has claims of its own.
+// These are the only ways in which the program reaches files.
 claim never uses files except [
+  // These read, open or lock, and change nothing.
   files.read,
   io.Folder.open_to_edit,
   io.Folder.lock,
   system.Disk.lock,
+
+  // These write or sync, and each has claims of its own.
   workspace.create,
   drafts.save,
   approvals.add,
@@ -211,34 +214,29 @@ spec fn was_loaded(removed: Removals) -> Bool {
   any removal_file.load(_) returned loaded { identical(loaded, removed) }
 }
 
-// Whether this edition was assembled from what these removals leave of the recorded approvals.
-spec fn was_assembled(chosen: Edition, removed: Removals) -> Bool {
+// Whether these pairs are what these removals leave of the recorded approvals.
+spec fn is_what_remains(approved: Approved, removed: Removals) -> Bool {
   any approvals.load_all(_) returned recorded {
     any removals.Removals.remaining(applied, given) returned remaining {
-      identical(applied, removed)
-        and identical(given, recorded)
-        and any edition.assemble(approved) returned assembled {
-          identical(approved, remaining) and identical(assembled, chosen)
-        }
+      identical(applied, removed) and identical(given, recorded) and identical(remaining, approved)
     }
   }
 }
 
-// Whether this edition was made from the named entry's newest pair and what readers have, by what
-// these removals leave of the recorded approvals.
+spec fn was_assembled(chosen: Edition, removed: Removals) -> Bool {
+  any edition.assemble(approved) returned assembled {
+    is_what_remains(approved, removed) and identical(assembled, chosen)
+  }
+}
+
+// Whether this edition was made from the named entry's newest pair and what readers have.
 spec fn was_made_for_one_entry(chosen: Edition, removed: Removals, name: Str) -> Bool {
-  any approvals.load_all(_) returned recorded {
-    any removals.Removals.remaining(applied, given) returned remaining {
-      identical(applied, removed)
-        and identical(given, recorded)
-        and any one_entry.edition_with(id, wanted, approved, shown) returned made {
-          Id.parse(name) == id
-            and identical(approved, remaining)
-            and one_entry.is_newest(id, wanted, approved)
-            and was_live(shown)
-            and identical(made, chosen)
-        }
-    }
+  any one_entry.edition_with(id, wanted, approved, shown) returned made {
+    Id.parse(name) == id
+      and is_what_remains(approved, removed)
+      and one_entry.is_newest(id, wanted, approved)
+      and was_live(shown)
+      and identical(made, chosen)
   }
 }
 
@@ -415,13 +413,10 @@ fn publish(path: Path, accept_loss: Bool, edit output: Text) {
 
   space = workspace.open_to_edit(path)
   output.add(report.recovery(live.recover(space)))
-  approvals.make_durable(space)
-  removal_file.make_durable(space)
-  removed = removal_file.load(space)
-  approved = removed.remaining(approvals.load_all(space))
+  (removed, recorded) = load_durable_records(space)
+  approved = removed.remaining(recorded)
   if not accept_loss {
-    lost = removed.lost(edition_files.live_pairs(space), approved)
-    if not lost.is_empty() { fail Refusal { message: report.loss_refusal(lost) } }
+    check_nothing_lost(edition_files.live_pairs(space), approved, removed)
   }
 
   chosen = edition.assemble(approved)
@@ -464,10 +459,7 @@ fn send_one_entry(space: Workspace, id: Id) -> Text {
     }
   }
 
-  approvals.make_durable(space)
-  removal_file.make_durable(space)
-  removed = removal_file.load(space)
-  recorded = approvals.load_all(space)
+  (removed, recorded) = load_durable_records(space)
   shown = Site.for_replacing(
     id,
     edition_files.live_pairs(space),
@@ -482,8 +474,7 @@ fn send_one_entry(space: Workspace, id: Id) -> Text {
     return report.already_live(Listing.of(id, wanted))
   }
 
-  lost = removed.lost(shown.listed, approved)
-  if not lost.is_empty() { fail Refusal { message: report.loss_refusal(lost) } }
+  check_nothing_lost(shown.listed, approved, removed)
   wanted = newest else fail Refusal { message: report.no_pair_refusal(removed.is_retired(id)) }
   chosen = one_entry.edition_with(id, wanted, approved, shown) catch obstacle {
     fail Refusal { message: report.obstacle_refusal(obstacle, shown.listed, removed) }
@@ -494,6 +485,19 @@ fn send_one_entry(space: Workspace, id: Id) -> Text {
   }
 
   report.published_alone(live.publish(space, chosen), Listing.of(id, wanted))
+}
+
+// Syncs both records first, so that a power cut can't undo what an edition was made from.
+fn load_durable_records(space: Workspace) -> (Removals, Approved) {
+  approvals.make_durable(space)
+  removal_file.make_durable(space)
+  removed = removal_file.load(space)
+  (removed, approvals.load_all(space))
+}
+
+fn check_nothing_lost(listed: Set<Listing>, approved: Approved, removed: Removals) {
+  lost = removed.lost(listed, approved)
+  if not lost.is_empty() { fail Refusal { message: report.loss_refusal(lost) } }
 }
 
 fn recover(path: Path, edit output: Text) {
