@@ -2,6 +2,7 @@ import cli
 import io
 import system
 import ./approvals
+import ./command_line { Approve, Command, Options, Withdraw, parse_id, read_options }
 import ./drafts
 import ./edition { Approved, Edition }
 import ./edition_files
@@ -18,57 +19,6 @@ import ./report
 import ./site { Site }
 import ./wording { is_legible }
 import ./workspace { Refusal, Workspace }
-
-// Publishes guidance in English and French together, or not at all.
-data Options { folder: cli.File, command: Command }
-
-type Command =
-  | init  // make an empty workspace
-  | save(entry: Text, Save)  // save a new revision of a section, or of term:NAME
-  | approve(entry: Text, Approve)  // record that two revisions are equivalent
-  | withdraw(entry: Text, Withdraw)  // take back every approval with two numbers
-  | retire(entry: Text, Retire)  // leave a section or a term out of editions and the list
-  | reinstate(entry: Text)  // undo a retirement
-  | history(entry: Text)  // list an entry's pairs, and change nothing
-  | publish(Publish)  // switch both languages to the newest ready pairs, or --only one
-  | recover  // only finish or discard an interrupted publish
-  | status  // show what is live and what is waiting, and change nothing
-
-data Save {
-  language: Language,    // en or fr
-  file: cli.FileOrDash,  // the text, with its title on the first line, or - for standard input
-}
-
-data Approve {
-  english: Number,  // the English revision
-  french: Number,   // the French revision
-}
-
-data Withdraw {
-  english: Number,        // the English revision
-  french: Number,         // the French revision
-  accept_knock_on: Bool,  // go ahead even if other entries would change
-}
-
-data Retire {
-  accept_knock_on: Bool,  // go ahead even if other entries would change
-}
-
-data Publish {
-  accept_loss: Bool,  // go by the approvals that are left, even if a live pair has lost its own
-  only: Text?,        // publish just this section or term, and keep the others as readers have them
-} where only is none or not accept_loss, "--only can't be given with --accept-loss"
-
-Options is cli.Cli { folder as "WORKSPACE", command as "COMMAND" }
-Save is cli.Cli { language as "LANGUAGE", file as "FILE" }
-Approve is cli.Cli { english as "--en N", french as "--fr N" }
-
-Withdraw is cli.Cli {
-  english as "--en N", french as "--fr N", accept_knock_on as "--accept-knock-on"
-}
-
-Retire is cli.Cli { accept_knock_on as "--accept-knock-on" }
-Publish is cli.Cli { accept_loss as "--accept-loss", only as "--only ID" }
 
 // These are the only ways in which the program reaches files.
 claim never uses files except [
@@ -272,12 +222,6 @@ spec fn asks_for(command: Command, change: Change) -> Bool {
 spec fn was_drafted(id: Id, language: Language, number: Number, side: Revision) -> Bool {
   any drafts.load(_, entry, in_language, numbered) returned draft {
     entry == id and in_language == language and numbered == number and identical(draft, side)
-  }
-}
-
-fn parse_id(text: Str) -> Id {
-  Id.parse(text) else fail Refusal {
-    message: "\"{text}\" isn't an id such as fees, 2.1-late-fees or term:dependant",
   }
 }
 
@@ -557,18 +501,6 @@ fn run(options: Options, edit output: Text) {
     }
     :recover => recover(path, edit output)
     :status => output.add(status(workspace.open_to_read(path)))
-  }
-}
-
-// A second `--only` is a mistake. Any other option may be repeated, and its last value counts.
-fn read_options() -> Options {
-  claim if succeeds {
-    any cli.read<Options>(_, _, _, _, _) returned options { identical(options, result) }
-  }
-
-  cli.read<Options>("both", reject_repeats: true) catch e {
-    if e.reason is not :repeated or "{e.name}" == "--only" { fail e }
-    cli.read<Options>("both")
   }
 }
 
