@@ -2,17 +2,18 @@ import cli
 import io
 import system
 import ./approvals
-import ./command_line { Approve, Command, Options, Withdraw, parse_id, read_options }
+import ./command_line { Command, Options, parse_id, read_options }
+import ./commands/editing
+import ./commands/taking_back
 import ./drafts
 import ./edition { Approved, Edition }
 import ./edition_files
 import ./entry { Id, Language }
-import ./history
 import ./holdups
 import ./live
 import ./manifest { Listing }
 import ./one_entry
-import ./pair { Number, Pair, Revision }
+import ./pair { Number, Revision }
 import ./removal_file
 import ./removals { Change, Removals }
 import ./report
@@ -225,109 +226,6 @@ spec fn was_drafted(id: Id, language: Language, number: Number, side: Revision) 
   }
 }
 
-fn save(path: Path, id: Id, language: Language, file: cli.FileOrDash) -> Text {
-  text = drafts.parse(file.text(), io.reader_or_stdin(file.path()).read_all())
-  space = workspace.open_to_edit(path)
-  pairs = approvals.load_if_any(space, id)
-  saved = drafts.save(space, id, language, text, pairs, removal_file.load(space))
-  "{if saved.is_new { "Saved" } else { "Already saved" }} {id} as {language.name} {saved.number}.\n"
-}
-
-fn approve(path: Path, id: Id, numbers: Approve) -> Text {
-  claim if succeeds { approvals.add returned _ and removal_file.save returned _ }
-
-  space = workspace.open_to_edit(path)
-  removed = removal_file.load(space)
-  if removed.is_retired(id) {
-    fail Refusal { message: "can't approve {id}: it's retired, so reinstate it first" }
-  }
-
-  english = drafts.load(space, id, :en, numbers.english)
-  french = drafts.load(space, id, :fr, numbers.french)
-  approved = Pair(english, french) catch e { fail Refusal { message: "can't approve {id}: {e}" } }
-  recorded = approvals.add(space, id, approved)
-
-  // If its numbers were withdrawn, the pair only counts from this step on.
-  pairs = removal_file.save(space, removed, :approve(id, approved)).remaining_pairs(id, recorded)
-  if pair.newest(pairs) is some(newest) and newest != approved {
-    return "Approved {id} as {approved}, but {newest} is newer.\n"
-  }
-
-  "Approved {id} as {approved}.\n"
-}
-
-fn withdraw(path: Path, id: Id, options: Withdraw) -> Text {
-  listing = Listing { id, english: options.english, french: options.french }
-  space = workspace.open_to_edit(path)
-  removed = removal_file.load(space)
-  if not was_ever_approved(space, removed, listing) {
-    fail Refusal { message: "{listing} was never approved" }
-  }
-
-  "Withdrew {listing}.\n"
-    + take_back(space, removed, id, :withdraw(listing), options.accept_knock_on)
-}
-
-fn retire(path: Path, id: Id, accept_knock_on: Bool) -> Text {
-  space = workspace.open_to_edit(path)
-  removed = removal_file.load(space)
-  check_known(space, removed, id)
-  "Retired {id}.\n" + take_back(space, removed, id, :retire(id), accept_knock_on)
-}
-
-// Records a withdrawal or a retirement for this entry, and says what the next publish will change.
-fn take_back(
-  space: Workspace,
-  removed: Removals,
-  id: Id,
-  change: Change,
-  accept_knock_on: Bool,
-) -> Text {
-  approvals.make_durable(space)  // Otherwise a power cut could undo what the comparison rests on.
-  recorded = approvals.load_all(space)
-  earlier = edition.assemble(removed.remaining(recorded))
-  later = edition.assemble(removed.after(change).remaining(recorded))
-  changed = edition.differences(earlier, later)
-  others = changed.filter(other => other != id)
-  if not accept_knock_on and not others.is_empty() {
-    fail Refusal { message: report.knock_on_refusal(others, later) }
-  }
-
-  _ = removal_file.save(space, removed, change)
-  report.changes(changed, later)
-}
-
-fn reinstate(path: Path, id: Id) -> Text {
-  space = workspace.open_to_edit(path)
-  removed = removal_file.load(space)
-  check_known(space, removed, id)
-  _ = removal_file.save(space, removed, :reinstate(id))
-  "Reinstated {id}.\n"
-}
-
-fn show_history(space: Workspace, id: Id) -> Text {
-  removed = removal_file.load(space)
-  check_known(space, removed, id)
-  lines = history.of(id, approvals.load_if_any(space, id), removed, edition_files.live_pairs(space))
-  report.history_of(id, removed.is_retired(id), lines)
-}
-
-// Any trace of the entry will do, since its drafts or its approvals may have been deleted.
-fn check_known(space: Workspace, removed: Removals, id: Id) {
-  is_known = not approvals.load_if_any(space, id).is_empty()
-    or removed.mentions(id)
-    or drafts.has_any(space, id)
-    or edition_files.live_pairs(space).any(listing => listing.id == id)
-  if not is_known { fail Refusal { message: "{id} was never saved or approved" } }
-}
-
-// Its approval's file may have been deleted, or restored from an older backup.
-fn was_ever_approved(space: Workspace, removed: Removals, listing: Listing) -> Bool {
-  approvals.load_if_any(space, listing.id).any(found => Listing.of(listing.id, found) == listing)
-    or removed.withdrawals.has(listing)
-    or edition_files.live_pairs(space).has(listing)
-}
-
 // Drafts are read only for this report, and so never before the link is flipped.
 fn backlog(space: Workspace, approved: Approved, chosen: Edition, removed: Removals) -> Text {
   ranked = holdups.rank(drafts.load_latest(space, approved), approved, chosen, removed)
@@ -488,12 +386,14 @@ fn run(options: Options, edit output: Text) {
   path = options.folder.path()
   match options.command {
     :init => workspace.create(path)
-    :save(name, draft) => output.add(save(path, parse_id(name), draft.language, draft.file))
-    :approve(name, numbers) => output.add(approve(path, parse_id(name), numbers))
-    :withdraw(name, flags) => output.add(withdraw(path, parse_id(name), flags))
-    :retire(name, flags) => output.add(retire(path, parse_id(name), flags.accept_knock_on))
-    :reinstate(name) => output.add(reinstate(path, parse_id(name)))
-    :history(name) => output.add(show_history(workspace.open_to_read(path), parse_id(name)))
+    :save(name, draft) => output.add(editing.save(path, parse_id(name), draft.language, draft.file))
+    :approve(name, numbers) => output.add(editing.approve(path, parse_id(name), numbers))
+    :withdraw(name, flags) => output.add(taking_back.withdraw(path, parse_id(name), flags))
+    :retire(name, flags) =>
+      output.add(taking_back.retire(path, parse_id(name), flags.accept_knock_on))
+    :reinstate(name) => output.add(taking_back.reinstate(path, parse_id(name)))
+    :history(name) =>
+      output.add(taking_back.show_history(workspace.open_to_read(path), parse_id(name)))
     :publish(flags) => if flags.only is some(name) {
       publish_only(path, parse_id(name), edit output)
     } else {
