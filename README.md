@@ -78,13 +78,15 @@ The exit code is 0 for success (even if something is held back), 1 for a refusal
 
 ## Writing
 
-An entry is a section, such as `fees` or `2.1-late-fees`, or a defined term, such as `term:dependant`. Its id is the same in both languages, and is made of a-z, 0-9, `-` and `.`. Sections are listed in the order of their ids, with 2.9 before 2.10.
+An entry is a section, such as `fees` or `2.1-late-fees`, or a defined term, such as `term:dependant`. Both kinds are saved, approved and held back in the same way. An entry's id is the same in both languages, and is made of a-z, 0-9, `-` and `.`. Sections are listed in the order of their ids, with 2.9 before 2.10.
 
 A revision is UTF-8 text, with Unix or Windows line ends. Text with a NUL, or with a carriage return that no line feed follows, is garbled, and can't be saved or approved. The first line is the section's title, or the term. A blank line ends a paragraph, and `- ` starts an item of a list. `[[fees]]` is a link that shows its target's title, and `[[term:dependant|personnes à charge]]` shows words of your own. Only these links count as references.
 
 ## What gets published
 
 Each entry gets its newest pair. That's the one whose two revision numbers add up to more, or on a tie the one that was approved later. If that pair refers to an entry that isn't ready, it's held back, and the newest older pair whose references are all ready stands in. An entry with no such pair is left out. Entries that refer to each other go live together.
+
+If you edit a revision after it was approved, readers keep the approved wording until you approve the new one.
 
 A publish ends with *the list* of steps that are left to do. Its columns `words` and `entries` count the unpublished sections and terms that can't go out without that step, directly or through other references, including the entry itself. They're the ones whose latest wording would still wait after every other step on the list.
 
@@ -132,7 +134,7 @@ fees will go back to en 1 = fr 1.
 
 It's a *knock-on change* if any other entry would be left out or go back to an older pair. The command then names each one, records nothing and exits with 1, unless you add `--accept-knock-on`. An entry that keeps its pair doesn't count as changed, though its links show the titles that their targets then have.
 
-Withdrawn numbers are never given out again. Approving them again brings back only the wording that's approved then. The list asks for a revision in place of that approval, and asks whatever refers to a retired entry to drop the reference.
+A withdrawal covers every wording that was approved under its two numbers. Withdrawn numbers are never given out again. Approving them again brings back only the wording that's approved then. The list asks for a revision in place of that approval, and asks whatever refers to a retired entry to drop the reference.
 
 Restoring or deleting files in approvals/ undoes no withdrawal or retirement, and nothing is published or finished while removals.json is damaged.
 
