@@ -59,12 +59,11 @@ pub fn is_cleared(space: Workspace, number: Int) -> Bool {
   removed = removal_file.load(space)
   if removed == Removals() { return true }
 
-  // Unlike `live_pairs`, this needs the whole manifest, since a missing line may be a withdrawn
-  // one.
+  // Unlike `live_pairs`, this needs the whole manifest, as a missing line may be a withdrawn pair.
   saved = read_manifest(space.folder, number) else return false
 
-  // Only the approvals of entries with withdrawn numbers are read, so damage to another's doesn't
-  // discard the edition.
+  // The titles come from the pages, so that only entries with withdrawn numbers need their
+  // approvals read. Damage to another entry's then doesn't discard the edition.
   staged = Site.from_pages(manifest.decode(saved), pages_of(space.folder, number))
   if manifest.ends_mid_line(saved) or not staged.lists_every_entry() { return false }
   for listing in staged.listed {
